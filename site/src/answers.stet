@@ -1,0 +1,63 @@
+// All that the owner has told the page about one machine.
+import ./catalog { Appliance, FaultId, fault_count, symptom_count }
+import ./money { Cents, Price }
+
+pub const max_age = 30
+pub const max_stay = 20
+pub const max_tariff = 80
+
+pub type Age = Int where 0 <= it <= max_age
+pub type Stay = Int where 1 <= it <= max_stay
+
+// The price of electricity, in cents for a kilowatt-hour.
+pub type Tariff = Int where 0 <= it <= max_tariff
+pub type Percent = Int where 0 <= it <= 100
+
+pub table Reply | label: Str {
+  yes           | "Yes"
+  no            | "No"
+  unsure        | "Not sure"
+}
+
+pub table Warranty | label: Str {
+  expired          | "None"
+  parts            | "Parts only"
+  full             | "Parts and labor"
+}
+
+// `success` is how often the right part cures the fault when the owner fits it.
+pub table Skill | label: Str     | success: Percent {
+  unwilling     | "Rather not"   | 0
+  beginner      | "With a video" | 70
+  handy         | "I'm handy"    | 90
+}
+
+// `recovered` is how much of a machine's unused life the owner gets back on moving out.
+pub table Parting | label: Str      | recovered: Percent {
+  leave           | "Leave it"      | 0
+  sell            | "Sell it"       | 50
+  bring           | "Take it along" | 100
+}
+
+pub data Answers {
+  appliance: Appliance,
+  age: Age = 6,
+  replies: [Reply; symptom_count] = [:unsure; symptom_count],
+  was_repaired: [Bool; fault_count] = [false; fault_count],
+  warranty: Warranty = :expired,
+  skill: Skill = :beginner,
+  stay: Stay = 5,
+  parting: Parting = :sell,
+  price: Price,
+  tariff: Tariff = 18,
+  fee: Price = 89_00,
+  is_fee_credited: Bool = true,
+  // The fault whose part the owner has already fitted, to no avail.
+  tried: FaultId? = none,
+  is_fee_paid: Bool = false,
+  quote: Cents? = none,
+}
+
+pub fn Answers.new(appliance: Appliance) -> Answers {
+  Answers { appliance, price: appliance.sheet().price }
+}
