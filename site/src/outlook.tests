@@ -1,0 +1,55 @@
+// A new one lasts 144 months, so it's worth $10 a month. Its electricity is $66 a year.
+const washer = Answers { appliance: :washer, price: 1440_00, tariff: 30 }
+
+test "age and earlier repairs shorten the life that's left, but never to nothing" {
+  expect months_left(Answers { ..washer, age: 0 }) == 144
+  expect months_left(washer) == 84
+  twice = [true, true, false, false, false, false]
+  expect months_left(Answers { ..washer, was_repaired: twice }) == 67
+  expect months_left(Answers { ..washer, age: 30, was_repaired: [true; 6] }) == 5
+}
+
+test "an older machine costs more to run" {
+  expect yearly_power(washer, 0) == 66_00
+  expect yearly_power(washer, 25) == 132_00
+}
+
+test "a new machine's unused years come back in full, by half or not at all" {
+  (parting, back) = each((answers.Parting.bring, 840_00), (:sell, 420_00), (:leave, 0))
+  expect ledger(:replace, Answers { ..washer, parting }, 5)
+    == Ledger { machines: 1440_00, power: 330_00, resale: back }
+}
+
+test "a stay that outlasts the new machine pays for the months of the next" {
+  expect ledger(:replace, washer, 15) == Ledger { machines: 1800_00, power: 990_00, resale: 0 }
+}
+
+test "an old machine that outlasts the stay needs no successor" {
+  // On average it has 72 months left after the year, and is sold for half of their worth.
+  expect ledger(:repair, washer, 1) == Ledger { machines: 0, power: 81_84, resale: 360_00 }
+}
+
+test "an old machine that dies during the stay only puts off the purchase" {
+  worn_out = Answers { ..washer, age: 25 }
+  expect lifespans(worn_out) == [6, 7, 8, 10, 11, 12, 13, 14, 16, 17, 18]
+
+  // On average that's one year at $132 and four at $66, and then the new one has 96 months left.
+  expect ledger(:repair, worn_out, 5) == Ledger { machines: 1440_00, power: 396_00, resale: 480_00 }
+  expect futures(worn_out) == Futures { keep: 1356_00, replace: 1350_00 }
+}
+
+test "a purchase counts by the chance that it's needed" {
+  // Three of the eleven lifespans, of 42, 50 and 59 months, are shorter than the stay.
+  expect ledger(:repair, washer, 5).machines == 392_73
+}
+
+test "spending only grows with the years" (given: Answers, choice: Choice) {
+  for year in 0..given.stay {
+    expect ledger(choice, given, year).spent() <= ledger(choice, given, year + 1).spent()
+  }
+}
+
+test "the dearest machine's costs are within bounds" (given: Answers) {
+  costs = futures(Answers { ..given, price: money.max_price })
+  expect costs.replace > 0 and costs.keep.abs() < 3 * money.max_price
+}
