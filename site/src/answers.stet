@@ -61,3 +61,8 @@ pub data Answers {
 pub fn Answers.new(appliance: Appliance) -> Answers {
   Answers { appliance, price: appliance.sheet().price }
 }
+
+// Fitting a part oneself voids the warranty.
+pub fn Answers.valid_warranty(self) -> Warranty {
+  if @tried is none { @warranty } else { :expired }
+}

@@ -15,7 +15,8 @@ type Usd = Decimal(2)
 pub fn divide_rounded(amount: Int, divisor: Int) -> Int {
   require divisor > 0
 
-  (amount + divisor / 2).floor_div(divisor)
+  remainder = amount.floor_mod(divisor)
+  amount.floor_div(divisor) + if remainder >= divisor - remainder { 1 } else { 0 }
 }
 
 // Writes an amount to the cent, as in "$1,250.00".

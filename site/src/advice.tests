@@ -1,0 +1,79 @@
+import ./samples { three_faults }
+
+test "the cheapest of the three paths is advised" {
+  advice = advise(three_faults)
+  expect advice.shown.map(plan => plan.expected_cost()) == [900_00, 780_00, 845_00]
+  expect advice.best.path == :try_part(0, 40_00, :replace)
+}
+
+test "a diagnosis is worth a cent less than would tie it with the next best path" {
+  var unwilling = copy three_faults
+  unwilling.suspects[0].part = none
+
+  // A free diagnosis would cost $745 in all, and replacing costs $900.
+  expect highest_fee(unwilling) == 154_99
+
+  // The part, and then a free diagnosis, would cost $725.
+  expect highest_fee(three_faults) is none
+}
+
+test "a warranty takes the part or the whole bill off, until a part has been tried" {
+  (warranty, owed) = each((Warranty.expired, 185_00), (:parts, 130_00), (:full, 0))
+  covered = Answers { ..Answers(:washer), warranty }
+  expect situation_of(covered).suspects[0].bill == owed
+  expect situation_of(Answers { ..covered, tried: 1 }).suspects[0].bill == 185_00
+}
+
+test "no part is offered to someone who'd rather not, or who has tried one" {
+  washer = Answers(:washer)
+  expect advise(situation_of(washer)).shown.size == 3
+  given = each(Answers { ..washer, skill: :unwilling }, Answers { ..washer, tried: 0 })
+  expect advise(situation_of(given)).shown.map(plan => plan.path) == [:replace, :diagnose]
+}
+
+test "a diagnosis is advised at just the fees up to the highest" (given: Answers, fee: u16) {
+  situation = situation_of(Answers { ..given, price: each(given.price, 850_00) })
+  expect is_worth(situation, fee) == (highest_fee(situation) is some(highest) and fee <= highest)
+}
+
+// This works the decision tree backward from the sheet, in floats, with none of the plans' code.
+fn cheapest_by_tree(given: Answers) -> F64 {
+  faults = given.appliance.sheet().faults
+  chances = odds.chances(given).map(chance => F64(chance) / 1000.0)
+  futures = outlook.futures(given)
+  var cheapest = call_or_replace(given, chances, given.valid_warranty())
+  if given.skill == :unwilling or given.tried is not none { return cheapest }
+
+  for id, fault in faults {
+    if not fault.is_easy { continue }
+    cured = chances[id] * F64(given.skill.success) / 100.0
+    var left = copy chances
+    left[id] -= cured
+    cost =
+      F64(fault.part * 100) + cured * F64(futures.keep) + call_or_replace(given, left, :expired)
+    cheapest = min(cheapest, cost)
+  }
+
+  cheapest
+}
+
+fn call_or_replace(given: Answers, chances: [F64], warranty: Warranty) -> F64 {
+  futures = outlook.futures(given)
+  var calling = 0.0, replacing = 0.0
+  for id, fault in given.appliance.sheet().faults {
+    var owed = 0
+    if warranty == :expired { owed += fault.part * 100 }
+    if warranty != :full { owed += fault.labor * 100 }
+    paid = if given.is_fee_credited { max(owed, given.fee) } else { owed + given.fee }
+    calling += chances[id] * F64(min(paid + futures.keep, given.fee + futures.replace))
+    replacing += chances[id] * F64(futures.replace)
+  }
+
+  min(calling, replacing)
+}
+
+test "the advice costs what the best way through the decision tree does" (drawn: Answers) {
+  given = each(drawn, Answers { ..drawn, price: 850_00, fee: 89_00, tried: none })
+  advised = advise(situation_of(given)).best.expected_cost()
+  expect (F64(advised) - cheapest_by_tree(given)).abs() <= 0.501
+}
