@@ -2,7 +2,7 @@
 import ./catalog { Fault, Sheet, Symptom }
 
 pub const washer = Sheet {
-  price: 850_00,
+  price: 700_00,
   life_years: 12,
   kwh_a_year: 220,
   symptoms: [

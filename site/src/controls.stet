@@ -1,0 +1,100 @@
+// The kinds of question that the page asks.
+import page
+import ./money { Cents }
+
+// A row of radio buttons, drawn as one switch.
+pub view Choices<T: Equal + Owned + Copy>(
+  question: Str,
+  items: [T],
+  selected: T,
+  label: view(T),
+  on.select: T,
+) {
+  var group = page.uuid()
+
+  <div class="choices" role="radiogroup" aria-label={question}>
+    <span>{question}</span>
+    <div class="options">
+      for i, item in items key i {
+        <label>
+          <input
+            type="radio"
+            name="choices-{@group}"
+            checked={item == selected}
+            on.change={on.select(item)}
+          />
+          label(item)
+        </label>
+      }
+    </div>
+  </div>
+}
+
+pub view Slider(label: Str, reading: Str, low: Int, high: Int, number: Int, on.slide: Int) {
+  <label class="slider">
+    <span>{label}</span>
+    <strong>{reading}</strong>
+    <input
+      type="range"
+      aria-label={label}
+      aria-valuetext={reading}
+      min={low}
+      max={high}
+      value={number}
+      on.input={on.slide(value)}
+    />
+  </label>
+}
+
+// `on.enter` gets each amount as it's typed. While the text isn't one, an optional field sends
+// none. Any other goes back to what it had before the edit, so that a typo's first digits don't
+// count.
+pub view MoneyField(
+  label: Str,
+  amount: Cents?,
+  most: Cents,
+  is_optional: Bool = false,
+  on.enter: Cents?,
+) {
+  // This is what's being typed. It stays if it's wrong, so that it can be corrected.
+  var draft: Text? = none
+  var before_edit: Cents? = none
+  live is_wrong =
+    @draft is some(draft) and read(draft, most) is none and not (is_optional and draft.is_blank())
+  live settled = amount.map(cents => money.short(cents).replace("$", "")) else ""
+
+  fn enter(typed: Str) {
+    if @draft is none and not is_optional { @before_edit = amount }
+    @draft = typed
+    on.enter(if read(typed, most) is some(cents) { cents } else { @before_edit })
+  }
+
+  <div class="money">
+    <label>
+      <span>{label}</span>
+      <span class="input">
+        <span aria-hidden="true">"$"</span>
+        <input
+          inputmode="decimal"
+          autocomplete="off"
+          aria-label={label}
+          aria-invalid={@is_wrong}
+          value={@draft else @settled}
+          on.input={enter(value)}
+          on.blur={if not @is_wrong { @draft = none }}
+        />
+      </span>
+    </label>
+    if @is_wrong {
+      <small class="danger" role="alert">
+        "Type an amount such as 89.50, up to {money.exact(most)}."
+        if amount is some(cents) { " Still using {money.short(cents)}." }
+      </small>
+    }
+  </div>
+}
+
+fn read(typed: Str, most: Cents) -> Cents? {
+  cents = try money.parse(typed)
+  if cents <= most { cents } else { none }
+}

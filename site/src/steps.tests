@@ -1,0 +1,22 @@
+// Steps and readings that the page tests share.
+import test_tabs { BrowserTab, css, open_tab }
+
+pub fn text(tab: BrowserTab, selector: Str) -> Text { tab.texts(css(selector)).join(" | ") }
+
+pub fn reply(tab: BrowserTab, question: Str, label: Str) {
+  tab.click(css("[aria-label=\"{question}\"] label", text: label))
+}
+
+// A washer whose sums can be done by hand. A new one is worth $5 a month and runs on $66 a year,
+// and the old one has 84 months left and runs on $81.84. Over one year, taking it along:
+//   replacing costs 720 + 66 − 660 = $126, and keeping costs 81.84 − 360 = −$278.16.
+// So keeping saves $404.16. The bills are $185, $165, $150, $380, $310 and $580, and their chances
+// are 22%, 14%, 12%, 16%, 20% and 16%.
+pub fn open_worked_example() -> BrowserTab {
+  tab = open_tab("/")
+  tab.type("A new one, installed", "720")
+  tab.type("Electricity", "30")
+  tab.type("You expect to stay", "1")
+  tab.click("Take it along")
+  tab
+}

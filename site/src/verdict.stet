@@ -1,0 +1,73 @@
+// The answer at a glance: the best bet, whether a diagnosis pays, and the highest quote to accept.
+import ./advice
+import ./money
+import ./owner
+import ./words
+
+pub view BestBet() {
+  live best = owner.advised.best
+
+  <div class="verdict {words.tone(@best.path)}">
+    <div class="words">
+      <p class="eyebrow">"Your best bet"</p>
+      <h2 id="advice" aria-live="polite">{words.title(@best.path, owner.sheet)}</h2>
+      <Margin/>
+      <DiagnosisWorth/>
+    </div>
+    <LimitTag/>
+  </div>
+}
+
+view Margin() {
+  best = owner.advised.best
+  others = owner.advised.shown.filter(plan => plan.path != best.path)
+  next_best = others.map(plan => plan.expected_cost()).min() else return
+  margin = next_best - best.expected_cost()
+
+  <p id="margin">
+    "Expect it to cost " <strong>{money.exact(best.expected_cost())}</strong>
+    " over {words.years(owner.given.stay)}, "
+    if margin == 0 {
+      "the same as the next best path."
+    } else {
+      "{money.exact(margin)} less than the next best path."
+    }
+  </p>
+}
+
+view DiagnosisWorth() {
+  live highest = advice.highest_fee(owner.situation)
+
+  <p id="worth">
+    <strong>
+      "Is a diagnosis worth {money.short(owner.given.fee)}? "
+      if owner.advised.best.path == :diagnose { "Yes. " } else { "No. " }
+    </strong>
+    match @highest {
+      some(fee) => "It's the best first step at any fee up to {money.exact(fee)}."
+      none => "Even a free one wouldn't be a better first step."
+    }
+  </p>
+}
+
+view LimitTag() {
+  <div class="tag">
+    <span class="eyebrow">"Highest quote to accept"</span>
+    match owner.limit {
+      some(limit) => {
+        <strong id="limit">{money.exact(limit)}</strong>
+        <small id="limit-note">
+          if owner.given.is_fee_credited {
+            "for the whole bill, before the {money.short(owner.given.fee)} fee comes off"
+          } else {
+            "for the repair alone, whatever the fee was"
+          }
+        </small>
+      }
+      none => {
+        <strong id="limit">"None"</strong>
+        <small id="limit-note">"Even a free repair would cost more in the end."</small>
+      }
+    }
+  </div>
+}

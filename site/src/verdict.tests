@@ -1,0 +1,41 @@
+import test_tabs
+import ./steps { open_worked_example, text }
+
+with test_tabs
+
+test "the limit is what keeping saves, and counts the fee only if it's credited" {
+  tab = open_worked_example()
+  expect text(tab, "#limit") == "$493.16"
+  expect text(tab, "#limit-note") == "for the whole bill, before the $89 fee comes off"
+  tab.click("The fee is credited toward a repair")
+  expect text(tab, "#limit") == "$404.16"
+  tab.type("The fee just to look", "500")
+  expect text(tab, "#limit") == "$404.16"
+}
+
+test "a diagnosis is worth it up to the stated fee, and not a cent more" {
+  tab = open_worked_example()
+  tab.click("Rather not")
+  tab.click("The fee is credited toward a repair")
+
+  // The five bills worth paying average $204.60. 204.60 − 0.84 × 278.16 + 0.16 × 126 is −8.8944.
+  expect text(tab, "#advice") == "Pay for a diagnosis"
+  expect text(tab, "#margin")
+    == "Expect it to cost $80.11 over 1 year, $45.89 less than the next best path."
+  expect text(tab, "#worth")
+    == "Is a diagnosis worth $89? Yes. It's the best first step at any fee up to $134.89."
+
+  tab.type("The fee just to look", "134.89")
+  expect text(tab, "#advice") == "Pay for a diagnosis"
+  tab.type("The fee just to look", "134.90")
+  expect text(tab, "#advice") == "Replace it now"
+  expect text(tab, "#worth").contains("worth $134.90? No.")
+}
+
+test "an old machine that's dear to run isn't worth even a free repair" {
+  tab = open_worked_example()
+  tab.type("Age", "30")
+  expect text(tab, "#advice") == "Replace it now"
+  expect text(tab, "#limit") == "None"
+  expect text(tab, "#worth").ends_with("No. Even a free one wouldn't be a better first step.")
+}
