@@ -18,6 +18,7 @@
 
 body { background: var(--paper); }
 h1, h2, h3, p, figure { margin: 0; }
+h2, h3 { font-family: var(--font-heading); letter-spacing: -0.01em; }
 
 .eyebrow {
   color: var(--muted-foreground);
@@ -56,3 +57,10 @@ h1 em { color: var(--muted-foreground); font-weight: 400; }
     scrollbar-width: thin;
   }
 }
+
+main section { display: grid; grid-template-columns: minmax(0, 1fr); gap: 0.75rem; }
+main section h2 { font-size: 1.45rem; }
+
+.panel { padding: 1.1rem 1.25rem; border: 1px solid var(--border); border-radius: 1rem; background: var(--sheet); }
+.panel tr { --row-background: var(--sheet); }
+.toned { color: var(--tone); font-weight: 600; }

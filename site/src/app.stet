@@ -1,5 +1,6 @@
 import ./owner
 import ./questions { Questions }
+import ./suspects { Suspects }
 import ./verdict { BestBet }
 
 view Page() {
@@ -15,6 +16,7 @@ view Page() {
     <Questions/>
     <main>
       <BestBet/>
+      <Suspects/>
     </main>
   </div>
 }

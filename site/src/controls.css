@@ -20,7 +20,7 @@
 .options label:has(:focus-visible) { outline: 2px solid var(--ring); outline-offset: 2px; }
 .options input { position: absolute; inset: 0; width: 100%; height: 100%; margin: 0; opacity: 0; cursor: pointer; }
 
-.slider { grid-template-columns: 1fr auto; gap: 0.25rem; font-weight: 400; }
+.slider { display: grid; grid-template-columns: 1fr auto; gap: 0.25rem; font-weight: 400; }
 .slider input { grid-column: 1 / -1; width: 100%; }
 
 .money { display: grid; gap: 0.25rem; }

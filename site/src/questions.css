@@ -3,7 +3,7 @@
 section { display: grid; gap: 0.8rem; padding: 1.1rem 1.25rem 1.25rem; }
 section + section { border-top: 1px dashed var(--border); }
 
-h2 { display: flex; align-items: center; gap: 0.6rem; font-size: 1.15rem; }
+h2 { display: flex; align-items: center; gap: 0.6rem; font-size: 1.25rem; }
 
 h2::before {
   counter-increment: step;

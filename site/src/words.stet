@@ -1,6 +1,7 @@
 // The phrases that several views share.
-import ./catalog { Sheet }
+import ./catalog { FaultId, Sheet }
 import ./plans { Path }
+import ./quote { Choice }
 
 pub fn years(count: Int) -> Text {
   if count == 0 { "under a year" } else { count.with_noun("year", "years") }
@@ -22,3 +23,15 @@ pub fn tone(path: Path) -> Literal {
     :diagnose => "tone-repair"
   }
 }
+
+pub fn choice_tone(choice: Choice) -> Literal {
+  if choice == :repair { "tone-repair" } else { "tone-replace" }
+}
+
+// Writes a chance that's in tenths of a percent.
+pub fn percent(tenths: Int) -> Text {
+  if tenths == 0 { "<0.1%" } else { "{tenths / 10}.{tenths % 10}%" }
+}
+
+// The letter that marks a fault in the drawing and in the tables.
+pub fn letter(fault: FaultId) -> Text { "ABCDEF"[fault..fault + 1] }

@@ -1,0 +1,62 @@
+// The faults, with their odds and what each would cost to have repaired.
+import fields
+import extra/data_table { column }
+import ./catalog { FaultId, fault_count }
+import ./cutaway { Cutaway }
+import ./money
+import ./owner
+import ./quote { Choice }
+import ./words
+
+pub data Line { id: FaultId, name: Text, chance: Int, bill: Int, choice: Choice }
+pub Line is fields.Fields
+
+live lines = List.filled_by(fault_count, id => {
+  suspect = owner.situation.suspects[id]
+  Line {
+    id,
+    name: owner.sheet.faults[id].name,
+    chance: suspect.chance,
+    bill: suspect.bill,
+    choice: quote.judge(suspect.bill, owner.situation.fee, owner.situation.futures),
+  }
+})
+
+pub view Suspects() {
+  live columns = [
+    column("name", "Fault"),
+    column("chance", "Odds"),
+    column("bill", "Usual bill"),
+    column("choice", "At that price"),
+  ]
+  live table = data_table.table(@lines, line => line.name, @columns, default_sort: "-chance")
+
+  <section>
+    <h2>"What's probably wrong"</h2>
+    <div class="panel suspects">
+      <div class="blueprint"><Cutaway/></div>
+      <data_table.Table table={@table} label="Likely faults" cards={false} class="odds">
+        view cell(line, field) { <Cell line={line} field={field}/> }
+      </data_table.Table>
+    </div>
+  </section>
+}
+
+view Cell(line: Line, field: Str) {
+  match field {
+    "name" => {
+      <span class="letter" aria-hidden="true">{words.letter(line.id)}</span>
+      <span class="fault">{line.name}</span>
+    }
+    "chance" => {
+      <span class="track"><span style.width="{F64(line.chance) / 10.0}%"></span></span>
+      <strong class="chance">{words.percent(line.chance)}</strong>
+    }
+    "bill" => <span class="bill">
+      if line.bill == 0 { "Covered" } else { {money.short(line.bill)} }
+    </span>
+    else => <span class="toned {words.choice_tone(line.choice)}">
+      if line.choice == :repair { "Repair" } else { "Replace" }
+    </span>
+  }
+}

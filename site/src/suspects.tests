@@ -1,0 +1,44 @@
+import test_tabs { css }
+import ./steps { open_worked_example, reply, text }
+
+with test_tabs
+
+test "a symptom reorders the faults, and each is judged at its usual bill" {
+  tab = open_worked_example()
+  reply(tab, "Was it grinding or rumbling?", "Yes")
+
+  // These are 144, 110, 64, 24, 20 and 14, out of 376.
+  expect text(tab, ".odds .fault")
+    == "Drum bearings | Drain pump | Motor | Drive belt | Control board | Door lock"
+  expect text(tab, ".odds .letter") == "F | A | D | C | E | B"
+  expect text(tab, ".odds .chance") == "38.3% | 29.3% | 17.0% | 6.4% | 5.3% | 3.7%"
+  expect text(tab, ".odds .bill") == "$580 | $185 | $380 | $150 | $310 | $165"
+  expect text(tab, ".odds .toned") == "Replace | Repair | Repair | Repair | Repair | Repair"
+}
+
+test "a fault's glow has an area in proportion to its odds" {
+  tab = open_worked_example()
+  bearings = css(`.glow[cx="130"]`)
+  expect tab.attribute(bearings, "r") == "25"  // That's 62 × √0.16.
+  reply(tab, "Was it grinding or rumbling?", "Yes")
+  expect tab.attribute(bearings, "r") == "38"
+  reply(tab, "Was it grinding or rumbling?", "Not sure")
+  expect tab.attribute(bearings, "r") == "25"
+}
+
+test "an earlier repair shifts the odds, and lowers the limit" {
+  tab = open_worked_example()
+  tab.click(css(".repairs label", text: "Drain pump"))
+  expect tab.texts(css(".odds .chance"))[0] == "36.1%"  // That's 44 out of 122.
+
+  // It now has 76 months left, and each of the 8 that it lost was worth $5.
+  expect text(tab, "#limit") == "$453.16"
+}
+
+test "a warranty lowers the bills" {
+  tab = open_worked_example()
+  tab.click("Parts only")
+  expect text(tab, ".odds .bill") == "$130 | $130 | $120 | $170 | $420 | $125"
+  tab.click("Parts and labor")
+  expect tab.texts(css(".odds .bill")) == List.filled(6, "Covered")
+}
