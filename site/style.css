@@ -64,3 +64,4 @@ main section h2 { font-size: 1.45rem; }
 .panel { padding: 1.1rem 1.25rem; border: 1px solid var(--border); border-radius: 1rem; background: var(--sheet); }
 .panel tr { --row-background: var(--sheet); }
 .toned { color: var(--tone); font-weight: 600; }
+.cards { display: grid; grid-template-columns: repeat(auto-fit, minmax(15rem, 1fr)); gap: 1rem; }

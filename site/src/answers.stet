@@ -25,9 +25,10 @@ pub table Warranty | label: Str {
   full             | "Parts and labor"
 }
 
-// `success` is how often the right part cures the fault when the owner fits it.
+// `success` is how often the right part cures the fault when the owner fits it. Someone who'd
+// rather not is offered no part, but counts as a beginner for one that she has already tried.
 pub table Skill | label: Str     | success: Percent {
-  unwilling     | "Rather not"   | 0
+  unwilling     | "Rather not"   | 70
   beginner      | "With a video" | 70
   handy         | "I'm handy"    | 90
 }

@@ -1,4 +1,5 @@
 import ./owner
+import ./paths { Paths }
 import ./questions { Questions }
 import ./suspects { Suspects }
 import ./verdict { BestBet }
@@ -17,6 +18,7 @@ view Page() {
     <main>
       <BestBet/>
       <Suspects/>
+      <Paths/>
     </main>
   </div>
 }

@@ -14,8 +14,12 @@ pub fn chances(answers: Answers) -> List<Chance> {
   claim result.size == fault_count and result.sum() == certain
 
   faults = answers.appliance.sheet().faults
-  weights = List.filled_by(fault_count, id => weight(faults[id], id, answers))
-  shares = Percentage.units(certain).split_by_weights(weights) else panic("no weight is ever 0")
+  in_proportion(List.filled_by(fault_count, id => weight(faults[id], id, answers)))
+}
+
+// Turns weights into chances that add up to exactly 100%.
+pub fn in_proportion(weights: [Int]) -> List<Chance> {
+  shares = Percentage.units(certain).split_by_weights(weights) else panic("nothing has any weight")
   shares.map(share => Chance(share.units))
 }
 

@@ -37,7 +37,8 @@ test "a warranty points to the electrics" {
 
 test "a part that didn't help becomes less likely" {
   // These are 6.6, 14, 12, 16, 20 and 16, out of 84.6.
-  expect chances(Answers { ..washer, tried: 0 }) == [78, 166, 142, 189, 236, 189]
+  expect chances(Answers { ..washer, tried: 0, skill: each(answers.Skill.beginner, :unwilling) })
+    == [78, 166, 142, 189, 236, 189]
 }
 
 test "any answers have odds" (answers: Answers) { expect chances(answers).sum() == 1000 }

@@ -33,6 +33,23 @@ pub fn Plan.weighted_cost(self) -> Int { @outcomes.sum(it => it.weight * it.cost
 
 pub fn Plan.expected_cost(self) -> Int { divide_rounded(@weighted_cost(), whole_weight) }
 
+// The outcomes that end alike, with their average cost.
+pub data Branch { key ending: Ending, chance: Chance, cost: Int }
+
+pub fn Plan.weight_of(self, ending: Ending) -> Int {
+  @outcomes.filter(it => it.ending == ending).sum(it => it.weight)
+}
+
+pub fn Plan.branches(self) -> List<Branch> {
+  endings = Ending.all.filter(ending => @weight_of(ending) > 0)
+  chances = odds.in_proportion(endings.map(ending => @weight_of(ending)))
+  List.filled_by(endings.size, i => {
+    ending = endings[i]
+    weighted = @outcomes.filter(it => it.ending == ending).sum(it => it.weight * it.cost)
+    Branch { ending, chance: chances[i], cost: divide_rounded(weighted, @weight_of(ending)) }
+  })
+}
+
 pub fn replace_now(situation: Situation) -> Plan {
   claim result.expected_cost() == situation.futures.replace
 

@@ -91,7 +91,20 @@ view Household() {
     >
       view label(skill) { {skill.label} }
     </Choices>
+    <TriedPart/>
   </section>
+}
+
+view TriedPart() {
+  <label class="tried">
+    "A part you've tried in vain"
+    <select value={owner.given.tried} on.change={answer(it => it.tried = value)}>
+      <option value="">"None yet"</option>
+      for id, fault in owner.sheet.faults key id {
+        if fault.is_easy { <option value="{id}">{fault.name}</option> }
+      }
+    </select>
+  </label>
 }
 
 view Prices() {
