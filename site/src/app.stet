@@ -1,8 +1,10 @@
+import widgets/tabs
 import ./owner
 import ./paths { Paths }
 import ./questions { Questions }
 import ./suspects { Suspects }
 import ./verdict { BestBet }
+import ./visit { QuoteChoices, QuoteVerdict }
 
 view Page() {
   <div class="page">
@@ -15,10 +17,33 @@ view Page() {
       </hgroup>
     </header>
     <Questions/>
-    <main>
-      <BestBet/>
-      <Suspects/>
-      <Paths/>
-    </main>
+    <Findings/>
   </div>
+}
+
+view Findings() {
+  <main>
+    <tabs.Tabs
+      id="stage"
+      aria-label="Stage"
+      items={[false, true]}
+      selected={owner.given.is_fee_paid}
+      on.select={owner.answer(it => it.is_fee_paid = value)}
+    >
+      view label(is_paid) {
+        if is_paid { "I've paid for a diagnosis" } else { "Nobody has looked yet" }
+      }
+    </tabs.Tabs>
+    <tabs.Panel id="stage" class="findings">
+      if owner.given.is_fee_paid {
+        <QuoteVerdict/>
+        <QuoteChoices/>
+        <Suspects/>
+      } else {
+        <BestBet/>
+        <Suspects/>
+        <Paths/>
+      }
+    </tabs.Panel>
+  </main>
 }

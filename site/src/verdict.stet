@@ -4,18 +4,31 @@ import ./money
 import ./owner
 import ./words
 
-pub view BestBet() {
-  live best = owner.advised.best
+live title = if owner.given.is_fee_paid {
+  owner.choice.map(words.choice_title) else "That depends on the quote"
+} else {
+  words.title(owner.advised.best.path, owner.sheet)
+}
 
-  <div class="verdict {words.tone(@best.path)}">
+live tone: Literal = if owner.given.is_fee_paid {
+  words.choice_tone(owner.choice else :repair)
+} else {
+  words.tone(owner.advised.best.path)
+}
+
+pub view Verdict(children: view()) {
+  <div class="verdict {@tone}">
     <div class="words">
       <p class="eyebrow">"Your best bet"</p>
-      <h2 id="advice" aria-live="polite">{words.title(@best.path, owner.sheet)}</h2>
-      <Margin/>
-      <DiagnosisWorth/>
+      <h2 id="advice" aria-live="polite">{@title}</h2>
+      children()
     </div>
     <LimitTag/>
   </div>
+}
+
+pub view BestBet() {
+  <Verdict><Margin/><DiagnosisWorth/></Verdict>
 }
 
 view Margin() {

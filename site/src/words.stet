@@ -24,6 +24,10 @@ pub fn tone(path: Path) -> Literal {
   }
 }
 
+pub fn choice_title(choice: Choice) -> Text {
+  if choice == :repair { "Accept the quote" } else { "Replace it now" }
+}
+
 pub fn choice_tone(choice: Choice) -> Literal {
   if choice == :repair { "tone-repair" } else { "tone-replace" }
 }

@@ -1,0 +1,68 @@
+// What the page shows once the fee has been paid, and only the quote is left to judge.
+import ./controls { MoneyField }
+import ./money { Cents }
+import ./owner
+import ./paths { Card }
+import ./quote { Choice, Fee }
+import ./verdict { Verdict }
+import ./words
+
+pub view QuoteVerdict() {
+  <Verdict>
+    <MoneyField
+      label="The quote, after any warranty"
+      amount={owner.given.quote}
+      most={money.max_cents}
+      is_optional={true}
+      on.enter={owner.answer(it => it.quote = value)}
+    />
+    if owner.given.quote is some(quoted) and owner.limit is some(limit) {
+      <p id="gap"><strong>{gap(quoted, limit)}</strong></p>
+    }
+    <p id="sunk">{fee_remark(owner.situation.fee)}</p>
+  </Verdict>
+}
+
+pub view QuoteChoices() {
+  quoted = owner.given.quote else return
+  (fee, futures) = (owner.situation.fee, owner.situation.futures)
+
+  <section>
+    <h2>"From here on, over {words.years(owner.given.stay)}"</h2>
+    <div class="cards">
+      for choice in Choice.all {
+        <Card
+          title={words.choice_title(choice)}
+          tone="{words.choice_tone(choice)}"
+          cost={quote.cost_of(choice, quoted, fee, futures)}
+          is_best={owner.choice == choice}
+        >
+          <p class="muted">
+            match choice {
+              :repair => "That's {money.exact(fee.left_to_pay(quoted))} still to pay, and {money.exact(futures.keep)} for the years after."
+              :replace => "That's a {money.short(owner.given.price)} machine and the years after, less what you get back."
+            }
+          </p>
+        </Card>
+      }
+    </div>
+  </section>
+}
+
+fn gap(quoted: Cents, limit: Cents) -> Text {
+  if quoted == limit {
+    return "That's exactly your limit. A tie goes to the repair."
+  }
+
+  side = if quoted < limit { "under" } else { "over" }
+  "That's {money.exact((quoted - limit).abs())} {side} your limit."
+}
+
+fn fee_remark(fee: Fee) -> Text {
+  paid = "The {money.short(fee.amount)} you paid"
+  if fee.is_credited {
+    "{paid} counts only because it comes off the bill, so give the quote before it does."
+  } else {
+    "{paid} is gone whatever you do, so it's no reason to repair."
+  }
+}

@@ -1,0 +1,79 @@
+import test_tabs { BrowserTab, open_tab }
+import ./steps { open_worked_example, text }
+
+with test_tabs
+
+const field = "The quote, after any warranty"
+
+fn open_after_visit() -> BrowserTab {
+  tab = open_worked_example()
+  tab.click("I've paid for a diagnosis")
+  tab
+}
+
+test "a quote at the limit is accepted, and one cent more isn't" {
+  tab = open_after_visit()
+  tab.type(field, "493.16")
+  expect text(tab, "#advice, .best h3") == "Accept the quote | Accept the quote"
+  expect text(tab, "#gap") == "That's exactly your limit. A tie goes to the repair."
+  expect text(tab, ".cost") == "$126.00 | $126.00"
+
+  tab.type(field, "493.17")
+  expect text(tab, "#advice, .best h3") == "Replace it now | Replace it now"
+  expect text(tab, "#gap") == "That's $0.01 over your limit."
+  expect text(tab, ".cost") == "$126.01 | $126.00"
+}
+
+test "the limit that's shown before the visit is the one that holds after it" {
+  tab = open_tab("/")
+  tab.type("Age", each("1", "9"))
+  tab.click(each("Leave it", "Parts only", "The fee is credited toward a repair"))
+  limit = money.parse(text(tab, "#limit")) else panic("these all have a limit")
+  tab.click("I've paid for a diagnosis")
+  tab.type(field, money.exact(limit))
+  expect text(tab, "#advice") == "Accept the quote"
+  tab.type(field, money.exact(limit + 1))
+  expect text(tab, "#advice") == "Replace it now"
+}
+
+test "a paid fee counts only while it's credited" {
+  tab = open_after_visit()
+  tab.type(field, "450")
+  expect text(tab, "#gap") == "That's $43.16 under your limit."
+  expect text(tab, ".best p") == "That's $361.00 still to pay, and −$278.16 for the years after."
+
+  tab.click("The fee is credited toward a repair")
+  for fee in ["0", "89", "900"] {
+    tab.type("The fee just to look", fee)
+    expect text(tab, "#advice, .cost") == "Replace it now | $171.84 | $126.00"
+  }
+
+  expect text(tab, "#sunk")
+    == "The $900 you paid is gone whatever you do, so it's no reason to repair."
+}
+
+test "a quote that's erased or mistyped leaves no advice behind" {
+  tab = open_after_visit()
+  tab.type(field, "200")
+  expect text(tab, "#advice") == "Accept the quote"
+  typed = each("", "20o0")
+  tab.type(field, typed)
+  expect text(tab, "#advice, #gap, .cost") == "That depends on the quote"
+  expect text(tab, ".money small").is_empty() == typed.is_empty()
+}
+
+test "no quote is needed if even a free repair isn't worth it" {
+  tab = open_after_visit()
+  tab.type("Age", "30")
+  expect text(tab, "#advice") == "Replace it now"
+  tab.type(field, "0")
+  expect text(tab, "#advice, #limit") == "Replace it now | None"
+}
+
+test "putting off a purchase gains nothing if the new machine will be left behind" {
+  tab = open_tab("/")
+  tab.type("Age", "11")  // It has 51 months left at most, and the stay is 60.
+  expect text(tab, "#limit") != "None"
+  tab.click("Leave it")
+  expect text(tab, "#limit") == "None"
+}
