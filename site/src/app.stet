@@ -5,6 +5,7 @@ import ./questions { Questions }
 import ./suspects { Suspects }
 import ./verdict { BestBet }
 import ./visit { QuoteChoices, QuoteVerdict }
+import ./working { Working }
 
 view Page() {
   <div class="page">
@@ -44,6 +45,7 @@ view Findings() {
         <Suspects/>
         <Paths/>
       }
+      <Working/>
     </tabs.Panel>
   </main>
 }

@@ -1,0 +1,81 @@
+// The sum behind the limit, so that it can be checked by hand.
+import fields
+import extra/data_table { column }
+import ./money
+import ./outlook
+import ./owner
+import ./words
+
+pub data Entry { item: Text, keep: Text, replace: Text }
+pub Entry is fields.Fields
+
+fn entry(item: Str, keep: Int, replace: Int) -> Entry {
+  Entry { item, keep: money.exact(keep), replace: money.exact(replace) }
+}
+
+live keeping = outlook.ledger(:repair, owner.given, owner.given.stay)
+live replacing = outlook.ledger(:replace, owner.given, owner.given.stay)
+
+live entries: List<Entry> = [
+  entry("New machines", @keeping.machines, @replacing.machines),
+  entry("Electricity", @keeping.power, @replacing.power),
+  entry("Back on moving", -@keeping.resale, -@replacing.resale),
+  entry("Total", @keeping.total(), @replacing.total()),
+]
+
+pub view Working() {
+  live columns = [
+    column("item", "Over {words.years(owner.given.stay)}", sortable: false),
+    column("keep", "If repaired", sortable: false, numeric: true),
+    column("replace", "If replaced", sortable: false, numeric: true),
+  ]
+  live table = data_table.table(@entries, it => it.item, @columns)
+
+  <section>
+    <h2>"Where the limit comes from"</h2>
+    <div class="panel working">
+      <div class="stack"><Assumptions/><Conclusion/></div>
+      <data_table.Table
+        table={@table}
+        label="Costs apart from the repair"
+        cards={false}
+        class="ledger"
+      />
+    </div>
+  </section>
+}
+
+view Assumptions() {
+  given = owner.given
+  lifespans = outlook.lifespans(given)
+
+  <p id="life">
+    "Repaired, it should last "
+    <strong>"about {in_years(outlook.months_left(given))} more years"</strong>
+    ", or anywhere from {in_years(lifespans[0])} to {in_years(lifespans[lifespans.size - 1])}."
+    " If it dies before you move, you buy a new one then. That lasts {owner.sheet.life_years}."
+  </p>
+  <p id="power">
+    "It runs on " <strong>"{money.short(outlook.yearly_power(given, given.age))} a year"</strong>
+    ", and a new one on {money.short(outlook.yearly_power(given, 0))}."
+  </p>
+}
+
+view Conclusion() {
+  saving = @replacing.total() - @keeping.total()
+
+  <p id="saving">
+    if owner.limit is some(limit) {
+      "So keeping it saves "
+      <strong>{money.exact(saving)}</strong>
+      ", which is what a repair is worth."
+      if owner.given.is_fee_credited {
+        " The {money.short(owner.given.fee)} credit makes that a quote of {money.exact(limit)}."
+      }
+    } else {
+      "So keeping it costs " <strong>"{money.exact(-saving)} more"</strong> ", before any repair."
+    }
+  </p>
+}
+
+fn in_years(months: Int) -> Text { (F64(months) / 12.0).to_fixed(1) }

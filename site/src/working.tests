@@ -1,0 +1,26 @@
+import test_tabs { css }
+import ./steps { open_worked_example, text }
+
+with test_tabs
+
+test "the working adds up to the limit" {
+  tab = open_worked_example()
+  expect text(tab, ".ledger td:nth-child(2)") == "$0.00 | $81.84 | −$360.00 | −$278.16"
+  expect text(tab, ".ledger td:nth-child(3)") == "$720.00 | $66.00 | −$660.00 | $126.00"
+  expect text(tab, "#life").contains("about 7.0 more years, or anywhere from 3.5 to 10.5.")
+  expect text(tab, "#power") == "It runs on $81.84 a year, and a new one on $66."
+  expect text(tab, "#saving")
+    == "So keeping it saves $404.16, which is what a repair is worth. The $89 credit makes that a quote of $493.16."
+
+  tab.click("The fee is credited toward a repair")
+  expect text(tab, "#saving") == "So keeping it saves $404.16, which is what a repair is worth."
+}
+
+test "the working says why there's no limit" {
+  tab = open_worked_example()
+  tab.type("Age", "25")
+  tab.type("You expect to stay", "5")
+
+  // Its last year is worth $60, and wastes $66 of electricity.
+  expect text(tab, "#saving") == "So keeping it costs $6.00 more, before any repair."
+}
