@@ -65,3 +65,18 @@ main section h2 { font-size: 1.45rem; }
 .panel tr { --row-background: var(--sheet); }
 .toned { color: var(--tone); font-weight: 600; }
 .cards { display: grid; grid-template-columns: repeat(auto-fit, minmax(15rem, 1fr)); gap: 1rem; }
+
+/* A chart's drawing stretches to fit. Its labels are laid over it, so that they keep their size. */
+.charts { display: grid; grid-template-columns: repeat(auto-fit, minmax(min(22rem, 100%), 1fr)); gap: 1.75rem 1rem; }
+.charts section { grid-template-rows: auto 1fr; }
+.plot { position: relative; height: 14rem; margin: 0.5rem 0.75rem 2.75rem 2.9rem; }
+.plot svg { display: block; width: 100%; height: 100%; overflow: visible; }
+.plot > span { position: absolute; color: var(--muted-foreground); font-size: 0.75rem; white-space: nowrap; pointer-events: none; }
+.x-label { top: calc(100% + 0.3rem); translate: -50% 0; }
+.y-label { right: calc(100% + 0.5rem); translate: 0 -50%; }
+.dot { width: 0.8rem; height: 0.8rem; border: 2px solid var(--sheet); border-radius: 50%; background: var(--tone); translate: -50% -50%; }
+
+.legend { margin: 0.4rem 0 0; padding: 0; color: var(--foreground); list-style: none; }
+.legend li { display: flex; align-items: center; gap: 0.5rem; margin: 0.1rem 0; }
+.legend li::before { content: ""; width: 0.7rem; height: 0.7rem; border-radius: 0.2rem; background: var(--tone); }
+.legend strong { margin-inline-start: auto; }

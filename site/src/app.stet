@@ -3,6 +3,7 @@ import ./owner
 import ./paths { Paths }
 import ./questions { Questions }
 import ./suspects { Suspects }
+import ./timeline { Timeline }
 import ./verdict { BestBet }
 import ./visit { QuoteChoices, QuoteVerdict }
 import ./working { Working }
@@ -44,6 +45,7 @@ view Findings() {
         <BestBet/>
         <Suspects/>
         <Paths/>
+        <div class="charts"><Timeline/></div>
       }
       <Working/>
     </tabs.Panel>
