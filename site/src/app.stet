@@ -6,6 +6,7 @@ import ./suspects { Suspects }
 import ./timeline { Timeline }
 import ./verdict { BestBet }
 import ./visit { QuoteChoices, QuoteVerdict }
+import ./what_if { WhatIf }
 import ./working { Working }
 
 view Page() {
@@ -45,7 +46,7 @@ view Findings() {
         <BestBet/>
         <Suspects/>
         <Paths/>
-        <div class="charts"><Timeline/></div>
+        <div class="charts"><Timeline/><WhatIf/></div>
       }
       <Working/>
     </tabs.Panel>

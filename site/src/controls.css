@@ -24,7 +24,7 @@
 .slider input { grid-column: 1 / -1; width: 100%; }
 
 .money { display: grid; gap: 0.25rem; }
-.money label { grid-template-columns: 1fr 8.5rem; align-items: center; font-weight: 400; }
+.money label { display: grid; grid-template-columns: 1fr 8.5rem; align-items: center; font-weight: 400; }
 .money input { min-width: 0; font-weight: 600; text-align: end; }
 
 @media (pointer: coarse) {

@@ -16,7 +16,7 @@ pub view Timeline() {
 
   <section>
     <h2>"When the money goes"</h2>
-    <figure class="panel chart timeline">
+    <figure class="panel timeline">
       <div
         class="plot"
         on.pointermove={@pointed_at = event.x / event.width}
