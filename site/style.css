@@ -38,12 +38,7 @@ h2, h3 { font-family: var(--font-heading); letter-spacing: -0.01em; }
   padding: 1.25rem clamp(0.75rem, 2.5vw, 2rem) 2rem;
 }
 
-.page > header { display: flex; flex-wrap: wrap; grid-column: 1 / -1; align-items: center; gap: 0.75rem; }
-.page > header hgroup { margin-inline-end: auto; }
 .findings { display: grid; grid-template-columns: minmax(0, 1fr); gap: 1.75rem; padding-top: 1rem; }
-
-h1 { font-size: 2.1rem; line-height: 1.1; }
-h1 em { color: var(--muted-foreground); font-weight: 400; }
 
 /* The questions scroll by themselves, so that any answer can be watched changing any figure. */
 @media screen and (min-width: 64rem) {

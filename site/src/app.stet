@@ -1,4 +1,5 @@
 import widgets/tabs
+import ./header { Header }
 import ./owner
 import ./paths { Paths }
 import ./questions { Questions }
@@ -11,16 +12,10 @@ import ./working { Working }
 
 view Page() {
   <div class="page">
-    <header>
-      <hgroup>
-        <h1>"Repair it " <em>"or"</em> " replace it"</h1>
-        <p>
-          "Your {owner.given.appliance.noun} has stopped, and a technician charges just to look."
-        </p>
-      </hgroup>
-    </header>
-    <Questions/>
-    <Findings/>
+    <Header/>
+    // The keys clear any half-typed amount when other answers take its place.
+    <Questions key={owner.given.appliance}/>
+    <Findings key={owner.given.appliance}/>
   </div>
 }
 

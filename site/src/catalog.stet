@@ -39,12 +39,18 @@ pub data Sheet {
   faults: [Fault; fault_count],
 }
 
-pub table Appliance | label: Str | noun: Str {
-  washer            | "Washer"   | "washing machine"
+pub table Appliance | label: Str   | noun: Str {
+  washer            | "Washer"     | "washing machine"
+  dryer             | "Dryer"      | "dryer"
+  dishwasher        | "Dishwasher" | "dishwasher"
+  fridge            | "Fridge"     | "fridge"
 }
 
 pub fn Appliance.sheet(self) -> Sheet {
   match self {
     :washer => sheets.washer
+    :dryer => sheets.dryer
+    :dishwasher => sheets.dishwasher
+    :fridge => sheets.fridge
   }
 }

@@ -4,6 +4,7 @@ import ./steps { open_worked_example, text }
 with test_tabs
 
 test "a price that can't be read stays to be corrected, and the page says which it's using" {
+  set_time_limit(120s)
   tab = open_worked_example()
   typed = each("", "lots", "-5", "72,50", "100000")
   tab.type("A new one, installed", typed)

@@ -1,10 +1,13 @@
 // The page's state: what the owner has answered, and what follows from that.
 import ./advice { advise, situation_of }
 import ./answers { Answers }
+import ./catalog { Appliance }
+import ./notebook { Notebook }
 import ./quote { Choice }
 
-pub var given = Answers(:washer)
+var notebook = Notebook {}
 
+pub live given = @notebook.open
 pub live sheet = @given.appliance.sheet()
 pub live situation = situation_of(@given)
 pub live advised = advise(@situation)
@@ -16,4 +19,6 @@ pub live choice: Choice? = match @given.quote {
   none => if @limit is none { :replace } else { none }
 }
 
-pub fn answer(change: pure fn(edit Answers)) { change(edit @given) }
+pub fn answer(change: pure fn(edit Answers)) { change(edit @notebook.open) }
+
+pub fn turn_to(appliance: Appliance) { @notebook.turn_to(appliance) }
