@@ -1,4 +1,5 @@
 import widgets/tabs
+import widgets/toasts
 import ./header { Header }
 import ./owner
 import ./paths { Paths }
@@ -14,8 +15,9 @@ view Page() {
   <div class="page">
     <Header/>
     // The keys clear any half-typed amount when other answers take its place.
-    <Questions key={owner.given.appliance}/>
-    <Findings key={owner.given.appliance}/>
+    <Questions key={owner.edition}/>
+    <Findings key={owner.edition}/>
+    <toasts.ToastList/>
   </div>
 }
 

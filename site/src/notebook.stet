@@ -1,8 +1,10 @@
 // The answers for each appliance, so that looking at one doesn't lose those for another.
+import json { Json }
 import ./answers { Answers }
 import ./catalog { Appliance }
 
 pub data Notebook { open: Answers = Answers(:washer), others: List<Answers> = [] }
+pub Notebook is Json
 
 pub fn Notebook.turn_to(edit self, appliance: Appliance) {
   if @open.appliance == appliance { return }

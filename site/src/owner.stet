@@ -1,13 +1,18 @@
 // The page's state: what the owner has answered, and what follows from that.
+import storage
+import widgets/toasts
 import ./advice { advise, situation_of }
 import ./answers { Answers }
 import ./catalog { Appliance }
 import ./notebook { Notebook }
 import ./quote { Choice }
 
-var notebook = Notebook {}
+live notebook = storage.slot("notebook", Notebook {})
 
-pub live given = @notebook.open
+// This goes up whenever the answers are replaced all at once.
+pub var edition = 0
+
+pub live given = @notebook.value.open
 pub live sheet = @given.appliance.sheet()
 pub live situation = situation_of(@given)
 pub live advised = advise(@situation)
@@ -19,6 +24,27 @@ pub live choice: Choice? = match @given.quote {
   none => if @limit is none { :replace } else { none }
 }
 
-pub fn answer(change: pure fn(edit Answers)) { change(edit @notebook.open) }
+pub fn answer(change: pure fn(edit Answers)) { @notebook.change(it => change(edit it.open)) }
 
-pub fn turn_to(appliance: Appliance) { @notebook.turn_to(appliance) }
+pub fn turn_to(appliance: Appliance) {
+  @notebook.change(it => it.turn_to(appliance))
+  @edition += 1
+}
+
+pub action start_over() {
+  overlap if running
+
+  before = copy @given
+  fresh = Answers(before.appliance)
+  replace_answers(fresh)
+  if before == fresh { return }
+
+  if await toasts.show_with_button("The {before.appliance.noun}'s answers were cleared.", "Undo") {
+    replace_answers(before)
+  }
+}
+
+fn replace_answers(answers: Answers) {
+  turn_to(answers.appliance)
+  answer(it => it = answers)
+}

@@ -1,7 +1,8 @@
 .questions { border: 1px solid var(--border); border-radius: 1rem; background: var(--sheet); counter-reset: step; }
 
 section { display: grid; gap: 0.8rem; padding: 1.1rem 1.25rem 1.25rem; }
-section + section { border-top: 1px dashed var(--border); }
+footer { display: flex; align-items: center; justify-content: space-between; padding: 0.9rem 1.25rem; }
+section + section, footer { border-top: 1px dashed var(--border); }
 
 h2 { display: flex; align-items: center; gap: 0.6rem; font-size: 1.25rem; }
 

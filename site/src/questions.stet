@@ -10,6 +10,10 @@ pub view Questions() {
     <History/>
     <Household/>
     <Prices/>
+    <footer>
+      <small class="muted">"Your answers stay in this browser."</small>
+      <button class="small" on.click={owner.start_over()}>"Start over"</button>
+    </footer>
   </aside>
 }
 

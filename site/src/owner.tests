@@ -1,0 +1,38 @@
+import test_tabs { open_tab }
+import ./steps { open_worked_example, text }
+
+with test_tabs
+
+test "the answers outlast a reload, and another tab follows them" {
+  tab = open_worked_example()
+  tab.reload()
+  expect text(tab, "#limit") == "$493.16"
+
+  other = open_tab("/")
+  other.type("The fee just to look", "100")
+  tab.type("A new one, installed", "1440")
+  expect tab.value("The fee just to look") == "100"
+  expect text(tab, "#limit") == "$924.16" and text(other, "#limit") == "$924.16"
+}
+
+test "saved answers that can't be read give a fresh page" {
+  tab = open_worked_example()
+  tab.store(:local, "notebook", each("\{", `{"open":{"appliance":"washer","price":1,"stay":0}}`))
+  tab.reload()
+  expect tab.value("A new one, installed") == "700"
+}
+
+test "starting over can be undone, even if it was done twice and another appliance is open" {
+  tab = open_worked_example()
+  tab.type("The fee just to look", "oops")
+  tab.click("Start over")
+  tab.click("Start over")
+  expect tab.value("A new one, installed") == "700" and tab.value("The fee just to look") == "89"
+
+  tab.click("Fridge")
+  tab.type("Age", "12")
+  tab.click("Undo")
+  expect text(tab, "#limit") == "$493.16"
+  tab.click("Fridge")
+  expect tab.value("Age") == "12"
+}
