@@ -4,6 +4,7 @@ import ./header { Header }
 import ./owner
 import ./paths { Paths }
 import ./questions { Questions }
+import ./small_print { SmallPrint }
 import ./suspects { Suspects }
 import ./timeline { Timeline }
 import ./verdict { BestBet }
@@ -46,6 +47,7 @@ view Findings() {
         <div class="charts"><Timeline/><WhatIf/></div>
       }
       <Working/>
+      <SmallPrint/>
     </tabs.Panel>
   </main>
 }
