@@ -40,6 +40,9 @@ h2, h3 { font-family: var(--font-heading); letter-spacing: -0.01em; }
 
 .findings { display: grid; grid-template-columns: minmax(0, 1fr); gap: 1.75rem; padding-top: 1rem; }
 
+/* The verdict's bar mustn't cover the question that has the focus. */
+:root { scroll-padding-bottom: 5rem; }
+
 /* The questions scroll by themselves, so that any answer can be watched changing any figure. */
 @media screen and (min-width: 64rem) {
   .page { grid-template-columns: 24rem minmax(0, 1fr); }

@@ -15,9 +15,8 @@ import ./working { Working }
 view Page() {
   <div class="page">
     <Header/>
-    // The keys clear any half-typed amount when other answers take its place.
-    <Questions key={owner.edition}/>
-    <Findings key={owner.edition}/>
+    <Questions/>
+    <Findings/>
     <toasts.ToastList/>
   </div>
 }
@@ -37,7 +36,7 @@ view Findings() {
     </tabs.Tabs>
     <tabs.Panel id="stage" class="findings">
       if owner.given.is_fee_paid {
-        <QuoteVerdict/>
+        <QuoteVerdict key={owner.edition}/>
         <QuoteChoices/>
         <Suspects/>
       } else {

@@ -24,8 +24,8 @@
 .slider input { grid-column: 1 / -1; width: 100%; }
 
 .money { display: grid; gap: 0.25rem; }
-.money label { display: grid; grid-template-columns: 1fr 8.5rem; align-items: center; font-weight: 400; }
-.money input { min-width: 0; font-weight: 600; text-align: end; }
+.money label { font-weight: 400; }
+.money input { min-width: 0; font-weight: 600; }
 
 @media (pointer: coarse) {
   .options label { padding-block: 0.6rem; }

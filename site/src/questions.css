@@ -23,5 +23,3 @@ label { font-weight: 400; }
 
 .repairs { display: grid; grid-template-columns: 1fr 1fr; gap: 0.4rem; }
 .repairs > span { grid-column: 1 / -1; }
-
-.tried { display: grid; grid-template-columns: 1fr 9.5rem; align-items: center; }

@@ -2,6 +2,7 @@ import ./answers { Parting, Reply, Skill, Warranty, max_age, max_stay, max_tarif
 import ./controls { Choices, MoneyField, Slider }
 import ./money { max_price }
 import ./owner { answer }
+import ./verdict { VerdictBar }
 import ./words
 
 pub view Questions() {
@@ -9,11 +10,13 @@ pub view Questions() {
     <Symptoms/>
     <History/>
     <Household/>
-    <Prices/>
+    // The key clears a half-typed amount when other answers take its place.
+    <Prices key={owner.edition}/>
     <footer>
       <small class="muted">"Your answers stay in this browser."</small>
       <button class="small" on.click={owner.start_over()}>"Start over"</button>
     </footer>
+    <VerdictBar/>
   </aside>
 }
 
@@ -100,7 +103,7 @@ view Household() {
 }
 
 view TriedPart() {
-  <label class="tried">
+  <label>
     "A part you've tried in vain"
     <select value={owner.given.tried} on.change={answer(it => it.tried = value)}>
       <option value="">"None yet"</option>

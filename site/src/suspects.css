@@ -34,4 +34,6 @@
 @media (max-width: 34rem) {
   .track { display: none; }
   .chance { min-width: 0; }
+  .letter { margin-inline-end: 0.3rem; }
+  .odds :global(:is(th, td)) { padding-inline: 0.25rem; font-size: 0.8rem; }
 }

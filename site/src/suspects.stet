@@ -27,7 +27,7 @@ pub view Suspects() {
     column("name", "Fault"),
     column("chance", "Odds"),
     column("bill", "Usual bill"),
-    column("choice", "At that price"),
+    column("choice", "If so"),
   ]
   live table = data_table.table(@lines, line => line.name, @columns, default_sort: "-chance")
 

@@ -10,8 +10,8 @@
   transition: background 0.3s;
 }
 
-.words { display: grid; flex: 1 1 20rem; gap: 0.45rem; }
-h2 { color: var(--tone); font-size: clamp(1.8rem, 3.2vw, 2.6rem); line-height: 1.05; }
+.words { display: grid; flex: 1 1 12rem; gap: 0.45rem; }
+h2 { color: var(--tone); font-size: clamp(1.8rem, 3.2vw, 2.6rem); line-height: 1.05; scroll-margin-top: 7rem; }
 
 /* The limit hangs on a repair shop's paper tag, with a hole punched at its point. */
 .tag {
@@ -31,4 +31,25 @@ h2 { color: var(--tone); font-size: clamp(1.8rem, 3.2vw, 2.6rem); line-height: 1
 .tag small { max-width: 12.5rem; line-height: 1.3; }
 .tag strong { font: 700 2.4rem/1.1 var(--font-heading); font-variant-numeric: lining-nums; }
 
-.words :global(.money) { max-width: 23rem; }
+.words :global(.money) { max-width: 15rem; margin-block: 0.3rem; }
+
+.verdict-bar { display: none; }
+
+@media screen and (width < 64rem) {
+  .verdict-bar {
+    position: sticky;
+    bottom: 0.5rem;
+    display: flex;
+    justify-content: space-between;
+    gap: 1rem;
+    margin: 0.5rem;
+    padding: 0.55rem 0.9rem;
+    border-radius: 0.75rem;
+    background: var(--tone);
+    color: var(--sheet);
+    box-shadow: 0 4px 16px #0005;
+    text-decoration: none;
+  }
+
+  .verdict-bar .eyebrow { display: block; color: inherit; }
+}

@@ -27,6 +27,17 @@ pub view Verdict(children: view()) {
   </div>
 }
 
+// On a phone the verdict comes after the questions, so this keeps it in sight meanwhile.
+pub view VerdictBar() {
+  <a class="verdict-bar {@tone}" href="#advice">
+    <span><span class="eyebrow">"Best bet so far "</span><strong>{@title}</strong></span>
+    <span>
+      <span class="eyebrow">"Highest quote "</span>
+      <strong>{owner.limit.map(cents => money.exact(cents)) else "None"}</strong>
+    </span>
+  </a>
+}
+
 pub view BestBet() {
   <Verdict><Margin/><DiagnosisWorth/></Verdict>
 }
