@@ -1,5 +1,5 @@
 .choices { display: flex; flex-wrap: wrap; align-items: center; gap: 0.35rem 0.75rem; }
-.choices > span { flex: 1 1 9rem; line-height: 1.25; }
+.choices > span { flex: 1 1 7rem; line-height: 1.25; }
 
 .options { display: flex; padding: 2px; border-radius: 0.55rem; background: var(--well); }
 

@@ -6,6 +6,7 @@ with test_tabs
 test "a price that can't be read stays to be corrected, and the page says which it's using" {
   set_time_limit(120s)
   tab = open_worked_example()
+  tab.click("I've paid for a diagnosis")  // This has no map to redraw, so it's quicker to test.
   typed = each("", "lots", "-5", "72,50", "100000")
   tab.type("A new one, installed", typed)
   tab.focus("Age")

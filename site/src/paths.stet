@@ -77,6 +77,8 @@ fn steps(path: Path) -> Text {
       "Fit the {money.short(price)} part yourself. If that fails, replace the machine."
     :try_part(_, price, :diagnose) =>
       "Fit the {money.short(price)} part yourself. If that fails, call the technician."
+    :diagnose if owner.limit is none =>
+      "Pay {money.short(owner.given.fee)}, though no quote would be low enough."
     :diagnose =>
       "Pay {money.short(owner.given.fee)}, and repair only if the quote is within your limit."
   }

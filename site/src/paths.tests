@@ -24,6 +24,7 @@ test "a telling symptom makes a part the best bet, until it has been tried" {
   expect text(tab, "#advice") == "Try a new drain pump"
   expect text(tab, ".best .steps")
     == "Fit the $55 part yourself. If that fails, call the technician."
+  expect text(tab, "#worth strong") == "Is a diagnosis worth $89? Only if the part fails."
 
   tab.click("I tried it, and it didn't help")
   expect text(tab, ".path h3") == "Replace it now | Pay for a diagnosis"

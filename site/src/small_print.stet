@@ -71,7 +71,7 @@ view FaultTable() {
 view Assumptions() {
   <ul>
     <li>
-      "The shares are for a machine of six. Wear gets likelier with age, and so do electrics, slowly."
+      "The shares are for a six-year-old machine. Wear gets likelier with age, and so do electrics, slowly."
     </li>
     <li>
       "An earlier repair doubles a blockage's odds, and halves any other fault's. Each takes a tenth off the life that's left."

@@ -61,14 +61,20 @@ view Margin() {
 
 view DiagnosisWorth() {
   live highest = advice.highest_fee(owner.situation)
+  live is_worth = owner.advised.best.path == :diagnose
 
   <p id="worth">
     <strong>
       "Is a diagnosis worth {money.short(owner.given.fee)}? "
-      if owner.advised.best.path == :diagnose { "Yes. " } else { "No. " }
+      match owner.advised.best.path {
+        :diagnose => "Yes. "
+        :try_part(_, _, :diagnose) => "Only if the part fails. "
+        else => "No. "
+      }
     </strong>
     match @highest {
-      some(fee) => "It's the best first step at any fee up to {money.exact(fee)}."
+      some(fee) if @is_worth => "It's the best first step at any fee up to {money.exact(fee)}."
+      some(fee) => "It would be the best first step at {money.exact(fee)} or less."
       none => "Even a free one wouldn't be a better first step."
     }
   </p>

@@ -29,7 +29,8 @@ test "a diagnosis is worth it up to the stated fee, and not a cent more" {
   expect text(tab, "#advice") == "Pay for a diagnosis"
   tab.type("The fee just to look", "134.90")
   expect text(tab, "#advice") == "Replace it now"
-  expect text(tab, "#worth").contains("worth $134.90? No.")
+  expect text(tab, "#worth")
+    == "Is a diagnosis worth $134.90? No. It would be the best first step at $134.89 or less."
 }
 
 test "an old machine that's dear to run isn't worth even a free repair" {

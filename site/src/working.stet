@@ -53,7 +53,7 @@ view Assumptions() {
     "Repaired, it should last "
     <strong>"about {in_years(outlook.months_left(given))} more years"</strong>
     ", or anywhere from {in_years(lifespans[0])} to {in_years(lifespans[lifespans.size - 1])}."
-    " If it dies before you move, you buy a new one then. That lasts {owner.sheet.life_years}."
+    " If it dies before you move, you replace it then. A new one lasts {owner.sheet.life_years} years."
   </p>
   <p id="power">
     "It runs on " <strong>"{money.short(outlook.yearly_power(given, given.age))} a year"</strong>
