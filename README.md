@@ -9,7 +9,8 @@ Answer what you can, and watch the odds move on the blueprint. If you try the pa
 Once the technician has been, choose "I've paid for a diagnosis" and type the quote. The link at the
 bottom shows the fault table and the assumptions. There's no server, and answers stay in your browser.
 
-It's written in Stet, whose pages are experimental. You need Node 22.15 or later, and Chromium for two tests.
+It's written in Stet, whose pages are experimental. You need Node 22.15 or later, and Chromium for a
+few of the tests.
 
     stet run --watch    # serves the page
     stet test
@@ -21,9 +22,9 @@ It's written in Stet, whose pages are experimental. You need Node 22.15 or later
 These are proved for any costs and odds, in calls that return.
 
 - **The advised path has the lowest expected cost among those shown,** both exactly and when rounded
-  to the cent. Replacing and diagnosing are always among them, and a part or a diagnosis is advised
-  only if it beats replacing (advice.stet). For a quote, the advice is the cheaper of accepting it
-  and replacing (quote.stet).
+  to the cent. Before the visit, replacing and diagnosing are always among them, and a part or a
+  diagnosis is advised only if it beats replacing (advice.stet). For a quote, the advice is the
+  cheaper of accepting it and replacing (quote.stet).
 - **A fee already paid never counts in favor of repairing, unless it's credited.** If it isn't, the
   limit and the advice on a quote are those of a free visit. If it is, it counts as that much off the
   quote and no more, and never saves a machine that costs more to keep than to replace (quote.stet).

@@ -43,6 +43,7 @@ pub view WhatIf() {
   </section>
 }
 
+// A click is only a shortcut for the two sliders, which also work from the keyboard.
 view Squares() {
   <svg
     viewBox="0 0 {max_age + 1} {max_stay}"
@@ -53,6 +54,7 @@ view Squares() {
     for row, paths in @best_paths key row {
       for age, path in paths key age {
         <rect
+          role="presentation"
           class={words.tone(path)}
           x={age}
           y={max_stay - 1 - row}
