@@ -42,3 +42,9 @@ test "with a dear technician, the plan after a failed part is to replace" {
     == "Fit the $25 part yourself. If that fails, replace the machine."
   expect text(tab, ".best .cost") == "$117.05"  // That's 25 + 126 − 0.084 × 404.16.
 }
+
+test "a path's bar is split by the chances of its endings" {
+  tab = open_worked_example()
+  expect tab.attribute(css(".best .bar .tone-repair"), "style") == "flex-grow: 840;"
+  expect tab.attribute(css(".best .bar .tone-replace"), "style") == "flex-grow: 160;"
+}

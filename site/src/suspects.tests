@@ -42,3 +42,8 @@ test "a warranty lowers the bills" {
   tab.click("Parts and labor")
   expect tab.texts(css(".odds .bill")) == List.filled(6, "Covered")
 }
+
+test "a fault's bar is as long as its odds" {
+  tab = open_worked_example()
+  expect tab.attribute(css("tr:first-child .track span"), "style") == "width: 22%;"
+}

@@ -34,3 +34,10 @@ test "the legend says at what age the advice turns" {
   expect text(tab, ".what-if li")
     == "Pay for a diagnosis at ages 0 to 11 | Replace it now from age 12"
 }
+
+test "the dot is on the owner's own square" {
+  tab = open_tab("/")
+  tab.type("Age", "15")
+  style = tab.attribute(css(".you"), "style") else ""
+  expect style.contains("left: 50%") and style.contains("top: 77.5%")
+}
