@@ -12,7 +12,7 @@
   print-color-adjust: exact;
 }
 
-.odds { flex: 99 1 26rem; align-self: center; min-width: 0; margin: 0.5rem; border: 0; background: none; }
+.odds { flex: 99 1 31rem; align-self: center; min-width: 0; margin: 0.5rem; border: 0; background: none; }
 
 .letter {
   display: inline-grid;
@@ -27,7 +27,7 @@
   font-weight: 700;
 }
 
-.track { display: inline-flex; width: 8vw; max-width: 8rem; height: 0.5rem; border-radius: 1rem; background: var(--well); }
+.track { display: inline-flex; width: 6vw; max-width: 8rem; height: 0.5rem; border-radius: 1rem; background: var(--well); }
 .track span { border-radius: inherit; background: #e3a21a; transition: width 0.45s ease-out; }
 .chance { display: inline-block; min-width: 3.3rem; }
 

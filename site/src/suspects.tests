@@ -47,3 +47,11 @@ test "a fault's bar is as long as its odds" {
   tab = open_worked_example()
   expect tab.attribute(css("tr:first-child .track span"), "style") == "width: 22%;"
 }
+
+test "no column is cut off at the widths where the table and the drawing share a row" {
+  tab = open_worked_example()
+  for width in [780, 820, 1180, 1260, 1280] {
+    tab.resize(width, 800)
+    expect not tab.overflows_horizontally(css(".odds"))
+  }
+}
