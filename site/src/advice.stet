@@ -16,6 +16,8 @@ pub type Advice { pub readonly shown: List<Plan>, pub readonly best: Plan }
 
 // A tie goes to the earlier path, which is the lesser bother.
 pub fn advise(situation: Situation) -> Advice {
+  claim never panics
+  claim terminates
   claim result.shown.has(plans.replace_now(situation))
   claim result.shown.has(plans.diagnose(situation))
 
@@ -69,6 +71,9 @@ fn is_worth(situation: Situation, amount: Price) -> Bool {
 }
 
 pub fn situation_of(answers: Answers) -> Situation {
+  claim never panics
+  claim terminates
+
   faults = answers.appliance.sheet().faults
   chances = odds.chances(answers)
 

@@ -14,6 +14,7 @@ type Usd = Decimal(2)
 // Divides to the nearest whole number. A half goes up.
 pub fn divide_rounded(amount: Int, divisor: Int) -> Int {
   require divisor > 0
+  claim -divisor <= 2 * (amount - result * divisor) < divisor
 
   remainder = amount.floor_mod(divisor)
   amount.floor_div(divisor) + if remainder >= divisor - remainder { 1 } else { 0 }

@@ -12,6 +12,8 @@ type Percentage = Decimal(1)
 // The chance of each fault, in the order of the sheet.
 pub fn chances(answers: Answers) -> List<Chance> {
   claim result.size == fault_count and result.sum() == certain
+  claim never panics
+  claim terminates
 
   faults = answers.appliance.sheet().faults
   in_proportion(List.filled_by(fault_count, id => weight(faults[id], id, answers)))
@@ -19,12 +21,20 @@ pub fn chances(answers: Answers) -> List<Chance> {
 
 // Turns weights into chances that add up to exactly 100%.
 pub fn in_proportion(weights: [Int]) -> List<Chance> {
+  require weights.all(weight => weight >= 0) and weights.any(weight => weight > 0)
+  claim result.size == weights.size and result.sum() == certain
+  claim never panics
+  claim terminates
+
   shares = Percentage.units(certain).split_by_weights(weights) else panic("nothing has any weight")
   shares.map(share => Chance(share.units))
 }
 
 // Only the ratios between weights matter, so each factor has whatever scale keeps it whole.
 fn weight(fault: Fault, id: FaultId, answers: Answers) -> Int {
+  // No answers rule a fault out.
+  claim result > 0
+
   var product = fault.share * age_factor(fault.cause, answers.age)
   product *= history_factor(fault.cause, answers.was_repaired[id])
   product *= warranty_factor(fault.cause, answers.warranty != :expired)

@@ -53,3 +53,8 @@ test "the dearest machine's costs are within bounds" (given: Answers) {
   costs = futures(Answers { ..given, price: money.max_price })
   expect costs.replace > 0 and costs.keep.abs() < 3 * money.max_price
 }
+
+test "the longest stay with the dearest machine comes to exactly two of them" {
+  dearest = Answers { appliance: :dishwasher, price: money.max_price, stay: answers.max_stay }
+  expect ledger(:replace, dearest, dearest.stay).machines == 199_999_98
+}

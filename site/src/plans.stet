@@ -1,5 +1,6 @@
 // The paths that the owner can take, and the ways that each can end.
 import ./answers { Percent }
+import ./catalog { fault_count }
 import ./money { Price, divide_rounded }
 import ./odds { Chance }
 import ./quote { Fee, Futures }
@@ -14,7 +15,8 @@ pub data Suspect {
   part: Price?,
 }
 
-pub data Situation { suspects: List<Suspect>, success: Percent, fee: Fee, futures: Futures }
+pub type Suspects = List<Suspect> where it.size <= fault_count
+pub data Situation { suspects: Suspects, success: Percent, fee: Fee, futures: Futures }
 
 // What the owner does if the part doesn't help.
 pub type Fallback = replace | diagnose
@@ -25,11 +27,21 @@ pub type Ending = fixed_by_owner | repaired | replaced
 // An outcome's weight is a fault's chance times a percentage, so that none has to be rounded.
 pub const whole_weight = odds.certain * 100
 
-pub data Outcome { ending: Ending, weight: Int, cost: Int }
-pub data Plan { path: Path, outcomes: List<Outcome> }
+pub type Weight = Int where 0 <= it <= whole_weight
+
+// A part, a fee, a bill and the stay together. The bounds show that no sum can overflow.
+pub type Total = Int where -money.max_cents <= it <= money.max_cents
+
+pub data Outcome { ending: Ending, weight: Weight, cost: Total }
+pub data Plan { path: Path, outcomes: List<Outcome> } where outcomes.size <= 2 * fault_count
 
 // Plans are compared by this, which is the expected cost before it's divided and rounded.
-pub fn Plan.weighted_cost(self) -> Int { @outcomes.sum(it => it.weight * it.cost) }
+pub fn Plan.weighted_cost(self) -> Int {
+  claim never panics
+  claim terminates
+
+  @outcomes.sum(it => it.weight * it.cost)
+}
 
 pub fn Plan.expected_cost(self) -> Int { divide_rounded(@weighted_cost(), whole_weight) }
 
@@ -37,16 +49,28 @@ pub fn Plan.expected_cost(self) -> Int { divide_rounded(@weighted_cost(), whole_
 pub data Branch { key ending: Ending, chance: Chance, cost: Int }
 
 pub fn Plan.weight_of(self, ending: Ending) -> Int {
+  claim never panics
+  claim every outcome in @outcomes { outcome.ending != ending or outcome.weight <= result }
+
   @outcomes.filter(it => it.ending == ending).sum(it => it.weight)
 }
 
 pub fn Plan.branches(self) -> List<Branch> {
+  require @outcomes.any(it => it.weight > 0)
+  claim never panics
+  claim terminates
+  claim result.sum(it => it.chance) == odds.certain
+
   endings = Ending.all.filter(ending => @weight_of(ending) > 0)
-  chances = odds.in_proportion(endings.map(ending => @weight_of(ending)))
+  prove every outcome in @outcomes { @weight_of(outcome.ending) >= outcome.weight }
+  prove endings.size > 0
+  weights = endings.map(ending => @weight_of(ending))
+  prove weights[0] > 0
+  chances = odds.in_proportion(weights)
   List.filled_by(endings.size, i => {
     ending = endings[i]
     weighted = @outcomes.filter(it => it.ending == ending).sum(it => it.weight * it.cost)
-    Branch { ending, chance: chances[i], cost: divide_rounded(weighted, @weight_of(ending)) }
+    Branch { ending, chance: chances[i], cost: divide_rounded(weighted, weights[i]) }
   })
 }
 
@@ -90,7 +114,7 @@ pub fn try_part(situation: Situation, fault: Int, price: Price, fallback: Fallba
 }
 
 // The owner pays the fee, hears the bill, and then does what the page would advise for that quote.
-fn visit(situation: Situation, bill: Price, weight: Int) -> Outcome {
+fn visit(situation: Situation, bill: Price, weight: Weight) -> Outcome {
   // Whatever the technician finds, she loses no more than the fee by having asked.
   claim result.cost <= situation.fee.amount + situation.futures.replace
 

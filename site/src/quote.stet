@@ -30,6 +30,8 @@ pub fn cost_of(choice: Choice, quote: Cents, fee: Fee, futures: Futures) -> Int 
 
 // A tie goes to the repair, which keeps a machine off the scrap heap.
 pub fn judge(quote: Cents, fee: Fee, futures: Futures) -> Choice {
+  claim never panics
+  claim terminates
   claim every other: Choice {
     cost_of(result, quote, fee, futures) <= cost_of(other, quote, fee, futures)
   }
@@ -39,6 +41,8 @@ pub fn judge(quote: Cents, fee: Fee, futures: Futures) -> Choice {
 
 // The highest quote to accept, or none if even a free repair would cost more in the end.
 pub fn limit(fee: Fee, futures: Futures) -> Cents? {
+  claim never panics
+  claim terminates
   claim match result {
     some(highest) => every quote: Cents {
       (judge(quote, fee, futures) == :repair) == (quote <= highest)
