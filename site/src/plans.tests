@@ -26,3 +26,11 @@ test "a warranty pays the technician, unless a part was tried first" {
   expect diagnose(covered).expected_cost() == 600_00
   expect try_part(covered, 0, 40_00, :diagnose).expected_cost() == 785_00
 }
+
+test "a plan repairs at the limit, and not at a cent more" {
+  (bill, ending) = each((400_00, Ending.repaired), (400_01, :replaced))
+  var borderline = copy three_faults
+  borderline.suspects[2] = Suspect { chance: 200, bill, full_bill: bill, part: none }
+  plan = each(diagnose(borderline), try_part(borderline, 0, 40_00, :diagnose))
+  expect plan.outcomes.last()?.ending == ending
+}
