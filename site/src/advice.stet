@@ -4,7 +4,7 @@ import ./catalog { Fault, fault_count }
 import ./money { Price }
 import ./odds
 import ./outlook
-import ./plans { Fallback, Plan, Situation, Suspect }
+import ./plans { Path, Plan, Situation, Suspect, path_cost }
 import ./quote { Fee }
 
 // Only this file can make an Advice, and the page draws its paths from nothing else.
@@ -14,12 +14,60 @@ pub type Advice { pub readonly shown: List<Plan>, pub readonly best: Plan }
   // Rounding to the cent never makes another path look cheaper.
   claim every plan in @shown { @best.expected_cost() <= plan.expected_cost() }
 
+// The paths that the owner could take, whether or not they're shown.
+pub spec fn is_open(situation: Situation, path: Path) -> Bool {
+  :try_part(fault, price, _) = path else return true
+  0 <= fault < situation.suspects.size and situation.suspects[fault].part == price
+}
+
+// The plan tries a part that's on offer, at that part's price and with its true cost.
+pub spec fn tries_a_part(situation: Situation, plan: Plan) -> Bool {
+  plan.path is :try_part(_, _, _)
+    and is_open(situation, plan.path)
+    and plan.weighted_cost() == path_cost(situation, plan.path)
+    and plan.outcomes.sum(it => it.weight) == 100 * situation.suspects.sum(it => it.chance)
+}
+
+// No other part, and no other fallback, would cost less.
+pub spec fn is_best_part(situation: Situation, plan: Plan) -> Bool {
+  tries_a_part(situation, plan) and every other: Path {
+    if other is :try_part(_, _, _) and is_open(situation, other) {
+      path_cost(situation, plan.path) <= path_cost(situation, other)
+    }
+  }
+}
+
 // A tie goes to the earlier path, which is the lesser bother.
 pub fn advise(situation: Situation) -> Advice {
   claim never panics
   claim terminates
   claim result.shown.has(plans.replace_now(situation))
   claim result.shown.has(plans.diagnose(situation))
+
+  // If there's any part to try, the best one is shown between those two.
+  claim if situation.suspects.any(it => it.part is not none) {
+    result.shown.size == 3 and is_best_part(situation, result.shown[1])
+  } else {
+    result.shown.size == 2
+  }
+
+  // Each is shown at its true cost, and no path that's left out would be cheaper than the best.
+  claim every plan in result.shown {
+    is_open(situation, plan.path) and plan.weighted_cost() == path_cost(situation, plan.path)
+  }
+
+  claim every path: Path {
+    if is_open(situation, path) {
+      path_cost(situation, result.best.path) <= path_cost(situation, path)
+    }
+  }
+
+  // A fee is paid first only if every other path costs more.
+  claim every path: Path {
+    if result.best.path == :diagnose and path != :diagnose and is_open(situation, path) {
+      path_cost(situation, :diagnose) < path_cost(situation, path)
+    }
+  }
 
   // Nobody is sent to buy a part or to pay a fee unless that beats just buying a new machine.
   claim result.best.path == :replace
@@ -35,12 +83,21 @@ pub fn advise(situation: Situation) -> Advice {
 
 // Of all the parts that the owner could try, and what she could do next, the cheapest.
 fn best_part(situation: Situation) -> Plan? {
+  claim (result is not none) == situation.suspects.any(it => it.part is not none)
+  claim if result is some(plan) { is_best_part(situation, plan) }
+
   var candidates = List<Plan>()
   for fault, suspect in situation.suspects {
-    price = suspect.part else continue
-    for fallback in Fallback.all {
-      candidates.push(plans.try_part(situation, fault, price, fallback))
+    invariant every plan in candidates { tries_a_part(situation, plan) }
+    invariant every path: Path {
+      if path is :try_part(earlier, _, _) and earlier < fault and is_open(situation, path) {
+        any plan in candidates { plan.path == path }
+      }
     }
+
+    price = suspect.part else continue
+    candidates.push(plans.try_part(situation, fault, price, :replace))
+    candidates.push(plans.try_part(situation, fault, price, :diagnose))
   }
 
   candidates.min_by(plan => plan.weighted_cost())

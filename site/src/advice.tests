@@ -6,6 +6,25 @@ test "the cheapest of the three paths is advised" {
   expect advice.best.path == :try_part(0, 40_00, :replace)
 }
 
+test "the part that's shown is the best bet among them, even if it's dearer or comes later" {
+  var two_parts = copy three_faults
+  two_parts.suspects[2].part = 20_00  // With a diagnosis after it, that comes to $785.
+  expect advise(two_parts).shown[1].path == :try_part(0, 40_00, :replace)
+  two_parts.suspects.reverse()
+  expect advise(two_parts).shown[1].path == :try_part(2, 40_00, :replace)
+}
+
+test "a tie goes to replacing, then to the part, and last to the diagnosis" {
+  var tied = copy three_faults
+  tied.suspects[0].part = 105_00
+  expect advise(tied).shown.map(plan => plan.expected_cost()) == [900_00, 845_00, 845_00]
+  expect advise(tied).best.path == :try_part(0, 105_00, :replace)
+
+  (tied.suspects[0].part, tied.fee.amount) = (160_00, 155_00)
+  expect advise(tied).shown.map(plan => plan.expected_cost()) == [900_00, 900_00, 900_00]
+  expect advise(tied).best.path == :replace
+}
+
 test "a diagnosis is worth a cent less than would tie it with the next best path" {
   var unwilling = copy three_faults
   unwilling.suspects[0].part = none
