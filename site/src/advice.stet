@@ -103,30 +103,6 @@ fn best_part(situation: Situation) -> Plan? {
   candidates.min_by(plan => plan.weighted_cost())
 }
 
-// The most that a diagnosis is worth paying for, or none if even a free one isn't the best bet.
-pub fn highest_fee(situation: Situation) -> Price? {
-  claim match result {
-    some(fee) =>
-      is_worth(situation, fee) and (fee == money.max_price or not is_worth(situation, fee + 1))
-    none => not is_worth(situation, 0)
-  }
-
-  if not is_worth(situation, 0) { return none }
-
-  // A higher fee never makes a diagnosis more attractive, so we can search by halves.
-  var worth = 0, too_dear = money.max_price + 1
-  while too_dear - worth > 1 {
-    middle = (worth + too_dear) / 2
-    if is_worth(situation, middle) { worth = middle } else { too_dear = middle }
-  }
-
-  worth
-}
-
-fn is_worth(situation: Situation, amount: Price) -> Bool {
-  advise(Situation { ..situation, fee: Fee { ..situation.fee, amount } }).best.path == :diagnose
-}
-
 pub fn situation_of(answers: Answers) -> Situation {
   claim never panics
   claim terminates

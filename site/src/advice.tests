@@ -25,17 +25,6 @@ test "a tie goes to replacing, then to the part, and last to the diagnosis" {
   expect advise(tied).best.path == :replace
 }
 
-test "a diagnosis is worth a cent less than would tie it with the next best path" {
-  var unwilling = copy three_faults
-  unwilling.suspects[0].part = none
-
-  // A free diagnosis would cost $745 in all, and replacing costs $900.
-  expect highest_fee(unwilling) == 154_99
-
-  // The part, and then a free diagnosis, would cost $725.
-  expect highest_fee(three_faults) is none
-}
-
 test "a warranty takes the part or the whole bill off, until a part has been tried" {
   (warranty, owed) = each((Warranty.expired, 185_00), (:parts, 130_00), (:full, 0))
   covered = Answers { ..Answers(:washer), warranty }
@@ -48,11 +37,6 @@ test "no part is offered to someone who'd rather not, or who has tried one" {
   expect advise(situation_of(washer)).shown.size == 3
   given = each(Answers { ..washer, skill: :unwilling }, Answers { ..washer, tried: 0 })
   expect advise(situation_of(given)).shown.map(plan => plan.path) == [:replace, :diagnose]
-}
-
-test "a diagnosis is advised at just the fees up to the highest" (given: Answers, fee: u16) {
-  situation = situation_of(Answers { ..given, price: each(given.price, 850_00) })
-  expect is_worth(situation, fee) == (highest_fee(situation) is some(highest) and fee <= highest)
 }
 
 // This works the decision tree backward from the sheet, in floats, with none of the plans' code.

@@ -1,5 +1,5 @@
 // The answer at a glance: the best bet, whether a diagnosis pays, and the highest quote to accept.
-import ./advice
+import ./fees
 import ./money
 import ./owner
 import ./words
@@ -60,7 +60,7 @@ view Margin() {
 }
 
 view DiagnosisWorth() {
-  live highest = advice.highest_fee(owner.situation)
+  live spans = fees.worthwhile(owner.situation)
   live is_worth = owner.advised.best.path == :diagnose
 
   <p id="worth">
@@ -72,11 +72,7 @@ view DiagnosisWorth() {
         else => "No. "
       }
     </strong>
-    match @highest {
-      some(fee) if @is_worth => "It's the best first step at any fee up to {money.exact(fee)}."
-      some(fee) => "It would be the best first step at {money.exact(fee)} or less."
-      none => "Even a free one wouldn't be a better first step."
-    }
+    {words.worthwhile_fees(@spans, @is_worth)}
   </p>
 }
 

@@ -1,5 +1,5 @@
-import test_tabs
-import ./steps { open_worked_example, text }
+import test_tabs { open_tab }
+import ./steps { open_worked_example, reply, text }
 
 with test_tabs
 
@@ -31,6 +31,24 @@ test "a diagnosis is worth it up to the stated fee, and not a cent more" {
   expect text(tab, "#advice") == "Replace it now"
   expect text(tab, "#worth")
     == "Is a diagnosis worth $134.90? No. It would be the best first step at $134.89 or less."
+}
+
+test "a diagnosis that wouldn't be the best bet if it were free has a lowest fee too" {
+  set_time_limit(120s)
+  tab = open_tab("/")
+  tab.click("Dishwasher")
+  tab.type("Age", "7")
+  reply(tab, "Is water left in the bottom?", "Yes")
+  reply(tab, "Are the lights dead or flashing?", "No")
+  tab.click("Parts only")
+  tab.click("I'm handy")
+  expect text(tab, "#worth")
+    == "Is a diagnosis worth $89? Yes. It's the best first step at any fee from $25.14 to $133.99."
+
+  for (fee, is_worth) in [("25.13", false), ("25.14", true), ("133.99", true), ("134", false)] {
+    tab.type("The fee just to look", fee)
+    expect (text(tab, "#advice") == "Pay for a diagnosis") == is_worth
+  }
 }
 
 test "an old machine that's dear to run isn't worth even a free repair" {

@@ -1,5 +1,7 @@
 // The phrases that several views share.
 import ./catalog { FaultId, Sheet }
+import ./fees { Span }
+import ./money
 import ./plans { Path }
 import ./quote { Choice }
 
@@ -30,6 +32,20 @@ pub fn choice_title(choice: Choice) -> Text {
 
 pub fn choice_tone(choice: Choice) -> Literal {
   if choice == :repair { "tone-repair" } else { "tone-replace" }
+}
+
+// Says at which fees a diagnosis is the best first step. `is_worth` is whether hers is among them.
+pub fn worthwhile_fees(spans: [Span], is_worth: Bool) -> Text {
+  if spans.is_empty() { return "Even a free one wouldn't be a better first step." }
+
+  subject = if is_worth { "It's" } else { "It would be" }
+  "{subject} the best first step at {spans.map(span => fee_span(span, is_worth)).join(", or at ")}."
+}
+
+fn fee_span(span: Span, is_worth: Bool) -> Text {
+  high = money.exact(span.high)
+  if span.low > 0 { return "any fee from {money.exact(span.low)} to {high}" }
+  if is_worth { "any fee up to {high}" } else { "{high} or less" }
 }
 
 // Writes a chance that's in tenths of a percent.

@@ -1,0 +1,136 @@
+// Why the search for worthwhile fees can skip those between two that get the same advice.
+part of fees
+
+// No bill has a bend between the two fees.
+spec fn is_straight(situation: Situation, low: Price, high: Price) -> Bool {
+  saving = situation.futures.replace - situation.futures.keep
+  every suspect in situation.suspects {
+    high <= bend_for(suspect.bill, saving, low) and high <= bend_for(suspect.full_bill, saving, low)
+  }
+}
+
+spec fn cost_at(situation: Situation, path: Path, fee: Price) -> Int {
+  path_cost(with_fee(situation, fee), path)
+}
+
+// How much more a path costs than a diagnosis.
+spec fn excess(situation: Situation, path: Path, fee: Price) -> Int {
+  cost_at(situation, path, fee) - cost_at(situation, :diagnose, fee)
+}
+
+// Up to a bend, each cent of the fee adds as much to a call's cost as the first did.
+proof fn call_rises_evenly(situation: Situation, bill: Price, low: Price, fee: Price) {
+  require low <= fee < bend_for(bill, situation.futures.replace - situation.futures.keep, low)
+  claim call_cost(with_fee(situation, fee + 1), bill) - call_cost(with_fee(situation, fee), bill)
+    == call_cost(with_fee(situation, low + 1), bill) - call_cost(with_fee(situation, low), bill)
+}
+
+// If that's so of each fault's cost, it's so of their weighted sum.
+proof fn sum_rises_evenly(
+  suspects: [Suspect],
+  a: fn(Suspect) -> Int,
+  b: fn(Suspect) -> Int,
+  c: fn(Suspect) -> Int,
+  d: fn(Suspect) -> Int,
+) {
+  require every it in suspects { a(it) - b(it) == c(it) - d(it) }
+  claim suspects.sum(it => it.chance * 100 * a(it)) - suspects.sum(it => it.chance * 100 * b(it))
+    == suspects.sum(it => it.chance * 100 * c(it)) - suspects.sum(it => it.chance * 100 * d(it))
+
+  if suspects.size > 0 { sum_rises_evenly(suspects[1..], a, b, c, d) }
+}
+
+proof fn path_rises_evenly(situation: Situation, path: Path, low: Price, fee: Price) {
+  require low <= fee < max_price and is_straight(situation, low, fee + 1)
+  claim cost_at(situation, path, fee + 1) - cost_at(situation, path, fee)
+    == cost_at(situation, path, low + 1) - cost_at(situation, path, low)
+
+  (a, b) = (with_fee(situation, fee + 1), with_fee(situation, fee))
+  (c, d) = (with_fee(situation, low + 1), with_fee(situation, low))
+  match path {
+    :replace => {}
+    :diagnose => {
+      prove every it in situation.suspects {
+        call_cost(a, it.bill) - call_cost(b, it.bill)
+          == call_cost(c, it.bill) - call_cost(d, it.bill)
+      } by {
+        call_rises_evenly(situation, it.bill, low, fee)
+      }
+
+      sum_rises_evenly(
+        situation.suspects,
+        it => call_cost(a, it.bill),
+        it => call_cost(b, it.bill),
+        it => call_cost(c, it.bill),
+        it => call_cost(d, it.bill),
+      )
+    }
+    :try_part(fault, price, fallback) => {
+      prove every it in situation.suspects {
+        plans.fallback_cost(a, fallback, it) - plans.fallback_cost(b, fallback, it)
+          == plans.fallback_cost(c, fallback, it) - plans.fallback_cost(d, fallback, it)
+      } by {
+        call_rises_evenly(situation, it.full_bill, low, fee)
+      }
+
+      sum_rises_evenly(
+        situation.suspects,
+        it => price + plans.fallback_cost(a, fallback, it),
+        it => price + plans.fallback_cost(b, fallback, it),
+        it => price + plans.fallback_cost(c, fallback, it),
+        it => price + plans.fallback_cost(d, fallback, it),
+      )
+      prove plans.saved_by_cure(a, fault, fallback) - plans.saved_by_cure(b, fault, fallback)
+        == plans.saved_by_cure(c, fault, fallback) - plans.saved_by_cure(d, fault, fallback)
+    }
+  }
+}
+
+// So up to a bend, a path only gains on a diagnosis, or only falls behind it.
+proof fn excess_moves_one_way(
+  situation: Situation,
+  path: Path,
+  low: Price,
+  from: Price,
+  to: Price,
+) {
+  require low <= from <= to and low < max_price and is_straight(situation, low, to)
+  decreases to
+  claim if excess(situation, path, low) <= excess(situation, path, low + 1) {
+    excess(situation, path, from) <= excess(situation, path, to)
+  } else {
+    excess(situation, path, from) >= excess(situation, path, to)
+  }
+
+  if from < to {
+    excess_moves_one_way(situation, path, low, from, to - 1)
+    path_rises_evenly(situation, path, low, to - 1)
+    path_rises_evenly(situation, :diagnose, low, to - 1)
+  }
+}
+
+// What `advise` says of one other path, at one fee.
+proof fn advice_follows_excess(situation: Situation, rival: Path, fee: Price) {
+  claim is_open(situation, best_at(situation, fee))
+  claim if best_at(situation, fee) == rival { excess(situation, rival, fee) <= 0 }
+  claim if best_at(situation, fee) == :diagnose
+      and rival != :diagnose
+      and is_open(situation, rival) {
+    excess(situation, rival, fee) > 0
+  }
+}
+
+proof fn same_between(situation: Situation, low: Price, fee: Price, high: Price) {
+  require low <= fee <= high and is_straight(situation, low, high)
+  require best_at(situation, low) == best_at(situation, high)
+  claim (best_at(situation, fee) == :diagnose) == (best_at(situation, low) == :diagnose)
+
+  rival = best_at(situation, if best_at(situation, low) == :diagnose { fee } else { low })
+  if low < high {
+    excess_moves_one_way(situation, rival, low, low, fee)
+    excess_moves_one_way(situation, rival, low, fee, high)
+    advice_follows_excess(situation, rival, low)
+    advice_follows_excess(situation, rival, fee)
+    advice_follows_excess(situation, rival, high)
+  }
+}
