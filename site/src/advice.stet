@@ -1,7 +1,7 @@
 // Which path is the best bet, before anyone has been paid to look.
 import ./answers { Answers, Warranty }
 import ./catalog { Fault, fault_count }
-import ./money { Price }
+import ./money { Cents, Price }
 import ./odds
 import ./outlook
 import ./plans { Path, Plan, Situation, Suspect, path_cost }
@@ -106,6 +106,13 @@ fn best_part(situation: Situation) -> Plan? {
 pub fn situation_of(answers: Answers) -> Situation {
   claim never panics
   claim terminates
+  claim result.fee == Fee { amount: answers.fee, is_credited: answers.is_fee_credited }
+  claim result.futures == outlook.futures(answers) and result.success == answers.skill.success
+  claim result.suspects.size == fault_count and result.suspects.sum(it => it.chance) == odds.certain
+  claim every id, suspect in result.suspects {
+    suspect.chance == odds.chances(answers)[id]
+      and is_priced_from(suspect, answers.appliance.sheet().faults[id], answers)
+  }
 
   faults = answers.appliance.sheet().faults
   chances = odds.chances(answers)
@@ -126,10 +133,41 @@ pub fn situation_of(answers: Answers) -> Situation {
   }
 }
 
+// She's charged the sheet's prices, less what a warranty covers while she has tried no part.
+pub spec fn is_priced_from(suspect: Suspect, fault: Fault, answers: Answers) -> Bool {
+  (part, labor) = (fault.part * 100, fault.labor * 100)
+  is_untouched = answers.tried is none
+  covered_part = if is_untouched and answers.warranty != :expired { part } else { 0 }
+  covered_labor = if is_untouched and answers.warranty == :full { labor } else { 0 }
+  is_offered = is_untouched and fault.is_easy and answers.skill != :unwilling
+
+  suspect.full_bill == part + labor
+    and suspect.bill == part + labor - covered_part - covered_labor
+    and if is_offered { suspect.part == part } else { suspect.part is none }
+}
+
 fn bill(fault: Fault, warranty: Warranty) -> Price {
   match warranty {
     :expired => (fault.part + fault.labor) * 100
     :parts => fault.labor * 100
     :full => 0
   }
+}
+
+// The fee and the quote have no part in the odds, the bills, or the costs of keeping and replacing.
+pub proof fn a_visit_changes_only_the_fee(
+  answers: Answers,
+  fee: Fee,
+  is_fee_paid: Bool,
+  quoted: Cents?,
+) {
+  spec visited = Answers {
+    ..answers,
+    fee: fee.amount,
+    is_fee_credited: fee.is_credited,
+    is_fee_paid,
+    quote: quoted,
+  }
+
+  claim situation_of(visited) == Situation { ..situation_of(answers), fee }
 }
