@@ -1,5 +1,7 @@
 // Money is counted in whole cents, so that a limit can be exact.
 
+part proofs/money
+
 // No household comes near these bounds. They keep the sums far from overflowing, and leave room to
 // type a quote above any limit that the prices can lead to.
 pub const max_price = 9_999_999
@@ -20,10 +22,25 @@ pub fn divide_rounded(amount: Int, divisor: Int) -> Int {
   amount.floor_div(divisor) + if remainder >= divisor - remainder { 1 } else { 0 }
 }
 
+pub spec fn written(cents: Int) -> [u8] {
+  decimal_with_commas(cents / 100) + "." + zero_padded(cents % 100, 2)
+}
+
+// The ways to copy an amount from the page: with its dollar sign or without, and so with its
+// commas.
+pub spec fn is_copy_of(typed: [u8], cents: Int) -> Bool {
+  number = typed.strip_prefix("$") else typed
+  number == written(cents) or number == fixed_point_text(cents, 2)
+}
+
 // Writes an amount to the cent, as in "$1,250.00".
 pub fn exact(cents: Int) -> Text {
+  claim never panics
+  claim terminates
+  claim if cents >= 0 { result == "$" + written(cents) } else { result == "−$" + written(-cents) }
+
   sign = if cents < 0 { "−" } else { "" }
-  "{sign}${Usd.units(cents.abs()).text().with_commas()}"
+  "{sign}${(cents / 100).abs().with_commas()}.{(cents % 100).abs().zero_pad(2)}"
 }
 
 // Writes an amount without its cents if it has none, as in "$1,250".
@@ -31,6 +48,9 @@ pub fn short(cents: Int) -> Text { exact(cents).replace(".00", "") }
 
 // Reads an amount as people type it, such as "89", "89.5" or "$1,250.00".
 pub fn parse(typed: Str) -> Cents? {
+  claim never panics
+  claim terminates
+
   trimmed = typed.trim()
   (dollars, fraction) = (trimmed.strip_prefix("$") else trimmed).trim().cut('.')
   if not has_sound_commas(dollars) { return none }
@@ -44,4 +64,17 @@ pub fn parse(typed: Str) -> Cents? {
 fn has_sound_commas(dollars: Str) -> Bool {
   groups = dollars.split(',').list()
   groups.size <= 1 or (1 <= groups[0].size <= 3 and groups[1..].all(group => group.size == 3))
+}
+
+pub proof fn an_amount_reads_back(typed: Str, cents: Cents) {
+  require is_copy_of(typed, cents)
+  claim parse(typed) == cents
+
+  if (typed.bytes.strip_prefix("$") else typed.bytes) == written(cents) {
+    commas_are_sound(cents / 100)
+    decimal_without_commas(cents / 100)
+    reads_as(typed, decimal_with_commas(cents / 100), cents)
+  } else {
+    reads_as(typed, signed_decimal(cents / 100), cents)
+  }
 }

@@ -1,6 +1,7 @@
 test "amounts are written with commas, and a sign before the dollar" {
   expect exact(125_000) == "$1,250.00"
   expect exact(-5) == "−$0.05"
+  expect exact(-123_456_789) == "−$1,234,567.89"
   expect short(100_000) == "$1,000"
   expect short(8950) == "$89.50"
 }
@@ -22,6 +23,7 @@ test "what isn't plainly an amount is refused" {
 test "an amount reads back as it was written" (cents: Cents) {
   expect parse(exact(cents)) == cents
   expect parse(short(cents)) == cents
+  expect parse(short(cents).replace("$", "")) == cents  // A field shows it like this.
 }
 
 test "division rounds to the nearest, on both sides of zero" {
