@@ -9,7 +9,7 @@ import ./quote { Fee }
 
 // Only this file can make an Advice, and the page draws its paths from nothing else.
 pub type Advice { pub readonly shown: List<Plan>, pub readonly best: Plan }
-  claim @shown.has(@best)
+  claim @shown.has(@best) and @shown.count(plan => plan.path == @best.path) == 1
   claim every plan in @shown { @best.weighted_cost() <= plan.weighted_cost() }
   // Rounding to the cent never makes another path look cheaper.
   claim every plan in @shown { @best.expected_cost() <= plan.expected_cost() }

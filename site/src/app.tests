@@ -3,6 +3,7 @@ import test_tabs { css, open_tab }
 import ./answers { Answers }
 import ./money
 import ./notebook { Notebook }
+import ./report { Report }
 import ./steps { open_worked_example, text }
 
 with test_tabs
@@ -40,6 +41,40 @@ test "at the extremes all of the page is drawn, and the best bet is the cheapest
   expect text(tab, ".best h3") == text(tab, "#advice")
   expect tab.texts(css(".cost")).map(shown => cents_in(shown)).min()
     == cents_in(text(tab, ".best .cost"))
+}
+
+const washer = Answers(:washer)
+const paid = Answers { ..washer, is_fee_paid: true }
+
+// There's one of these for each kind of report.
+const verdicts: List<(Answers, Text)> = [
+  (Answers { ..washer, age: 30 }, "Replace it now"),
+  (Answers { ..washer, replies: [:yes, :no, :no, :no, :no, :no] }, "Try a new drain pump"),
+  (Answers { ..washer, warranty: :full }, "Pay for a diagnosis"),
+  (paid, "That depends on the quote"),
+  (Answers { ..paid, quote: 100_00 }, "Accept the quote"),
+  (Answers { ..paid, quote: money.max_cents }, "Replace it now"),
+  (Answers { ..paid, age: 30 }, "Replace it now"),
+  (Answers { ..paid, age: 30, quote: 0 }, "Replace it now"),
+]
+
+test "the page draws the advice, the ribbon and the limit that are in the report" {
+  set_time_limit(120s)
+  tab = open_tab("/")
+  tab.resize(375, 700)  // Only a phone shows the bar.
+  for (given, title) in verdicts {
+    tab.store(:local, "notebook", json.encode(Notebook { open: given }))
+    stated = Report(given)
+    expect stated.title == title and tab.count(css(".verdict.{stated.tone}")) == 1
+    expect text(tab, "#advice, #limit") == "{stated.title} | {stated.limit}"
+    expect text(tab, ".verdict-bar strong") == "{stated.title} | {stated.limit}"
+    expect tab.texts(css(".path h3")) == stated.cards.map(card => card.title)
+    expect tab.texts(css(".path .cost")) == stated.cards.map(card => money.exact(card.cost))
+    expect tab.count(css(".ribbon")) == min(stated.cards.size, 1)
+    if not stated.cards.is_empty() {
+      expect text(tab, ".best .ribbon, .best h3") == "Best bet | {stated.title}"
+    }
+  }
 }
 
 test "clicking and typing at random breaks nothing" {

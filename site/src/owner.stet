@@ -5,7 +5,8 @@ import ./advice { advise, situation_of }
 import ./answers { Answers }
 import ./catalog { Appliance }
 import ./notebook { Notebook }
-import ./quote { Choice }
+import ./quote
+import ./report { Report }
 
 live notebook = storage.slot("notebook", Notebook {})
 
@@ -17,12 +18,7 @@ pub live sheet = @given.appliance.sheet()
 pub live situation = situation_of(@given)
 pub live advised = advise(@situation)
 pub live limit = quote.limit(@situation.fee, @situation.futures)
-
-// The advice once the fee is paid. It needs a quote, unless none would be low enough.
-pub live choice: Choice? = match @given.quote {
-  some(quoted) => quote.judge(quoted, @situation.fee, @situation.futures)
-  none => if @limit is none { :replace } else { none }
-}
+pub live stated = Report(@given)
 
 pub fn answer(change: pure fn(edit Answers)) { @notebook.change(it => change(edit it.open)) }
 

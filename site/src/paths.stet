@@ -3,14 +3,15 @@ import icons { Icon }
 import ./money
 import ./owner
 import ./plans { Branch, Ending, Path, Plan }
+import ./report { Card }
 import ./words
 
 pub view Paths() {
   <section>
     <h2>"Your paths over {words.years(owner.given.stay)}"</h2>
     <div class="cards" tabindex="-1">
-      for plan in owner.advised.shown key words.title(plan.path, owner.sheet) {
-        <PlanCard plan={plan}/>
+      for card in owner.stated.cards {
+        if card.subject is :plan(plan) { <PlanCard card={card} plan={plan}/> }
       }
     </div>
     <p class="muted" id="paths-note">
@@ -25,24 +26,19 @@ pub view Paths() {
   </section>
 }
 
-pub view Card(title: Str, tone: HtmlName, cost: Int, is_best: Bool, children: view()) {
-  <article class="panel path {tone}" class.best={is_best}>
-    if is_best {
+pub view CardFrame(card: Card, children: view()) {
+  <article class="panel path {card.tone}" class.best={card.is_best}>
+    if card.is_best {
       <span class="ribbon"><Icon name={icons.check}/>"Best bet"</span>
     }
-    <h3>{title}</h3>
-    <strong class="cost">{money.exact(cost)}</strong>
+    <h3>{card.title}</h3>
+    <strong class="cost">{money.exact(card.cost)}</strong>
     children()
   </article>
 }
 
-view PlanCard(plan: Plan) {
-  <Card
-    title={words.title(plan.path, owner.sheet)}
-    tone={"{words.tone(plan.path)}"}
-    cost={plan.expected_cost()}
-    is_best={plan == owner.advised.best}
-  >
+view PlanCard(card: Card, plan: Plan) {
+  <CardFrame card={card}>
     <p class="steps">{steps(plan.path)}</p>
     <Branches branches={plan.branches()}/>
     if plan.path is :try_part(fault, _, _) {
@@ -50,7 +46,7 @@ view PlanCard(plan: Plan) {
         "I tried it, and it didn't help"
       </button>
     }
-  </Card>
+  </CardFrame>
 }
 
 view Branches(branches: List<Branch>) {

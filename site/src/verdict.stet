@@ -4,23 +4,11 @@ import ./money
 import ./owner
 import ./words
 
-live title = if owner.given.is_fee_paid {
-  owner.choice.map(words.choice_title) else "That depends on the quote"
-} else {
-  words.title(owner.advised.best.path, owner.sheet)
-}
-
-live tone: Literal = if owner.given.is_fee_paid {
-  words.choice_tone(owner.choice else :repair)
-} else {
-  words.tone(owner.advised.best.path)
-}
-
 pub view Verdict(children: view()) {
-  <div class="verdict {@tone}">
+  <div class="verdict {owner.stated.tone}">
     <div class="words">
       <p class="eyebrow">"Your best bet"</p>
-      <h2 id="advice" aria-live="polite">{@title}</h2>
+      <h2 id="advice" aria-live="polite">{owner.stated.title}</h2>
       children()
     </div>
     <LimitTag/>
@@ -29,11 +17,13 @@ pub view Verdict(children: view()) {
 
 // On a phone the verdict comes after the questions, so this keeps it in sight meanwhile.
 pub view VerdictBar() {
-  <a class="verdict-bar {@tone}" href="#advice">
-    <span><span class="eyebrow">"Best bet so far "</span><strong>{@title}</strong></span>
+  <a class="verdict-bar {owner.stated.tone}" href="#advice">
+    <span>
+      <span class="eyebrow">"Best bet so far "</span><strong>{owner.stated.title}</strong>
+    </span>
     <span>
       <span class="eyebrow">"Highest quote "</span>
-      <strong>{owner.limit.map(cents => money.exact(cents)) else "None"}</strong>
+      <strong>{owner.stated.limit}</strong>
     </span>
   </a>
 }
@@ -79,21 +69,15 @@ view DiagnosisWorth() {
 view LimitTag() {
   <div class="tag">
     <span class="eyebrow">"Highest quote to accept"</span>
-    match owner.limit {
-      some(limit) => {
-        <strong id="limit">{money.exact(limit)}</strong>
-        <small id="limit-note">
-          if owner.given.is_fee_credited {
-            "for the whole bill, before the {money.short(owner.given.fee)} fee comes off"
-          } else {
-            "for the repair alone, whatever the fee was"
-          }
-        </small>
+    <strong id="limit">{owner.stated.limit}</strong>
+    <small id="limit-note">
+      if owner.limit is none {
+        "Even a free repair would cost more in the end."
+      } else if owner.given.is_fee_credited {
+        "for the whole bill, before the {money.short(owner.given.fee)} fee comes off"
+      } else {
+        "for the repair alone, whatever the fee was"
       }
-      none => {
-        <strong id="limit">"None"</strong>
-        <small id="limit-note">"Even a free repair would cost more in the end."</small>
-      }
-    }
+    </small>
   </div>
 }

@@ -2,8 +2,8 @@
 import ./controls { MoneyField }
 import ./money { Cents }
 import ./owner
-import ./paths { Card }
-import ./quote { Choice, Fee }
+import ./paths { CardFrame }
+import ./quote { Fee }
 import ./verdict { Verdict }
 import ./words
 
@@ -30,20 +30,16 @@ pub view QuoteChoices() {
   <section>
     <h2>"From here on, over {words.years(owner.given.stay)}"</h2>
     <div class="cards">
-      for choice in Choice.all {
-        <Card
-          title={words.choice_title(choice)}
-          tone="{words.choice_tone(choice)}"
-          cost={quote.cost_of(choice, quoted, fee, futures)}
-          is_best={owner.choice == choice}
-        >
+      for card in owner.stated.cards {
+        :choice(choice) = card.subject else continue
+        <CardFrame card={card}>
           <p class="muted">
             match choice {
               :repair => "That's {money.exact(fee.left_to_pay(quoted))} still to pay, and {money.exact(futures.keep)} for the years after."
               :replace => "That's a {money.short(owner.given.price)} machine and the years after, less what you get back."
             }
           </p>
-        </Card>
+        </CardFrame>
       }
     </div>
   </section>

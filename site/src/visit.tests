@@ -28,11 +28,22 @@ test "the limit that's shown before the visit is the one that holds after it" {
   tab = open_tab("/")
   tab.type("Age", each("1", "9"))
   tab.click(each("Leave it", "Parts only", "The fee is credited toward a repair"))
-  limit = money.parse(text(tab, "#limit")) else panic("these all have a limit")
+  written = text(tab, "#limit")
+  limit = money.parse(written) else panic("these all have a limit")
   tab.click("I've paid for a diagnosis")
-  tab.type(field, money.exact(limit))
+  tab.type(field, written)
   expect text(tab, "#advice") == "Accept the quote"
   tab.type(field, money.exact(limit + 1))
+  expect text(tab, "#advice") == "Replace it now"
+}
+
+test "a limit above the highest price can still be typed as a quote" {
+  tab = open_after_visit()
+  tab.type("The fee just to look", "99,999.99")
+  expect text(tab, "#limit") == "$100,404.15"
+  tab.type(field, "$100,404.15")
+  expect text(tab, "#advice") == "Accept the quote"
+  tab.type(field, "$100,404.16")
   expect text(tab, "#advice") == "Replace it now"
 }
 

@@ -1,0 +1,170 @@
+// The advice, the limit and the cards, just as the page states them. The views only draw these.
+import ./advice { Advice, advise, situation_of }
+import ./answers { Answers }
+import ./catalog { Sheet }
+import ./money { Cents }
+import ./plans { Path, Plan, Situation }
+import ./quote { Choice }
+import ./words
+
+// A card is for a path before the visit, and for a reply to the quote after it.
+pub type Subject = plan(Plan) | choice(Choice)
+
+// `is_best` gives it the "Best bet" ribbon.
+pub data Card { subject: Subject, key title: Text, tone: Literal, cost: Int, is_best: Bool }
+
+pub type Report {
+  pub readonly title: Text,
+  pub readonly tone: Literal,
+  pub readonly limit: Text,
+  pub readonly cards: List<Card>,
+}
+  // One card has the ribbon. It's the one that the title names, and none shows a lower cost.
+  claim @cards.is_empty() or @cards.count(card => card.is_best) == 1
+  claim every card in @cards {
+    if card.is_best {
+      card.title == @title
+        and card.tone == @tone
+        and every other in @cards { card.cost <= other.cost }
+    }
+  }
+
+pub fn Report.new(answers: Answers) -> Report {
+  claim never panics
+  claim terminates
+  claim match limit_for(answers) {
+    some(cents) => result.limit == money.exact(cents)
+    none => result.limit == "None"
+  }
+
+  claim if answers.is_fee_paid {
+    judges_the_quote(result, answers)
+  } else {
+    compares_the_paths(result, answers)
+  }
+
+  situation = situation_of(answers)
+  highest = quote.limit(situation.fee, situation.futures)
+  limit = highest.map(cents => money.exact(cents)) else "None"
+  if not answers.is_fee_paid {
+    return of_paths(advise(situation), answers.appliance.sheet(), limit)
+  }
+
+  if answers.quote is some(quoted) { return of_quote(quoted, situation, limit) }
+
+  // The advice has to wait for a quote, unless none would be low enough.
+  if highest is none {
+    Report {
+      title: words.choice_title(:replace),
+      tone: words.choice_tone(:replace),
+      limit,
+      cards: [],
+    }
+  } else {
+    Report {
+      title: "That depends on the quote",
+      tone: words.choice_tone(:repair),
+      limit,
+      cards: [],
+    }
+  }
+}
+
+fn of_paths(advised: Advice, sheet: Sheet, limit: Str) -> Report {
+  best = advised.best.path
+  cards = advised.shown.map(plan => Card {
+    subject: :plan(plan),
+    title: words.title(plan.path, sheet),
+    tone: words.tone(plan.path),
+    cost: plan.expected_cost(),
+    is_best: plan.path == best,
+  })
+
+  Report { title: words.title(best, sheet), tone: words.tone(best), limit, cards }
+}
+
+fn of_quote(quoted: Cents, situation: Situation, limit: Str) -> Report {
+  best = quote.judge(quoted, situation.fee, situation.futures)
+  cards = Choice.all.map(choice => Card {
+    subject: :choice(choice),
+    title: words.choice_title(choice),
+    tone: words.choice_tone(choice),
+    cost: quote.cost_of(choice, quoted, situation.fee, situation.futures),
+    is_best: choice == best,
+  })
+
+  Report { title: words.choice_title(best), tone: words.choice_tone(best), limit, cards }
+}
+
+pub spec fn limit_for(answers: Answers) -> Cents? {
+  quote.limit(situation_of(answers).fee, situation_of(answers).futures)
+}
+
+// There's a card for each path that the rules show, and the title names the one that they advise.
+pub spec fn compares_the_paths(report: Report, answers: Answers) -> Bool {
+  advised = advise(situation_of(answers))
+  sheet = answers.appliance.sheet()
+  if report.cards.size != advised.shown.size { return false }
+
+  names(report.title, advised.best.path, sheet) and every i, plan in advised.shown {
+    card = report.cards[i]
+    card.subject == :plan(plan)
+      and names(card.title, plan.path, sheet)
+      and card.cost == plan.expected_cost()
+      and card.is_best == (plan.path == advised.best.path)
+      and plan.outcomes.sum(it => it.weight) == plans.whole_weight
+  }
+}
+
+pub spec fn names(title: Str, path: Path, sheet: Sheet) -> Bool {
+  match path {
+    :replace => title == "Replace it now"
+    :try_part(id, _, _) =>
+      sheet.faults.get(id) is some(fault) and title == "Try a new " + fault.name.lower_ascii()
+    :diagnose => title == "Pay for a diagnosis"
+  }
+}
+
+// The title follows the limit, and each reply's card has what that would cost from here on.
+pub spec fn judges_the_quote(report: Report, answers: Answers) -> Bool {
+  names_the_best = match (answers.quote, limit_for(answers)) {
+    (some(cents), some(limit)) if cents <= limit => report.title == "Accept the quote"
+    (none, some(_)) => report.title == "That depends on the quote"
+    else => report.title == "Replace it now"
+  }
+
+  quoted = answers.quote else return names_the_best and report.cards.is_empty()
+  situation = situation_of(answers)
+  names_the_best and report.cards.size == Choice.all.size and every i, choice in Choice.all {
+    report.cards[i].subject == :choice(choice)
+      and report.cards[i].title == words.choice_title(choice)
+      and report.cards[i].cost == quote.cost_of(choice, quoted, situation.fee, situation.futures)
+  }
+}
+
+// The limit as it's written, before the visit or after it, is accepted when it's typed as a quote.
+// A cent more is refused.
+pub proof fn the_stated_limit_is_exact(answers: Answers) {
+  spec stated = Report(answers).limit
+  claim money.parse(stated) == limit_for(answers)
+  claim if money.parse(stated) is some(typed) {
+    Report(Answers { ..answers, is_fee_paid: true, quote: typed }).title == "Accept the quote"
+      and Report(Answers { ..answers, is_fee_paid: true, quote: typed + 1 }).title
+        == "Replace it now"
+  }
+
+  if limit_for(answers) is some(limit) {
+    money.an_amount_reads_back(stated, limit)
+    advice.a_visit_changes_only_the_fee(answers, situation_of(answers).fee, true, limit)
+    advice.a_visit_changes_only_the_fee(answers, situation_of(answers).fee, true, limit + 1)
+  }
+}
+
+// Once a fee that isn't credited has been paid, the whole report is that of a free visit.
+pub proof fn a_paid_fee_changes_nothing(answers: Answers) {
+  require answers.is_fee_paid and not answers.is_fee_credited
+  claim Report(answers) == Report(Answers { ..answers, fee: 0 })
+
+  free = quote.Fee { amount: 0, is_credited: false }
+  advice.a_visit_changes_only_the_fee(answers, free, true, answers.quote)
+}
