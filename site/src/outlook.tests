@@ -58,3 +58,36 @@ test "the longest stay with the dearest machine comes to exactly two of them" {
   dearest = Answers { appliance: :dishwasher, price: money.max_price, stay: answers.max_stay }
   expect ledger(:replace, dearest, dearest.stay).machines == 199_999_98
 }
+
+// This lives through the stay a month at a time, in floats, by the assumptions that the page lists.
+// An old machine with no life left is replaced at once.
+fn cost_by_months(given: Answers, old_life: Int) -> F64 {
+  sheet = given.appliance.sheet()
+  full_life = sheet.life_years * 12
+  monthly_worth = F64(given.price) / F64(full_life)
+  monthly_power = F64(sheet.kwh_a_year * given.tariff) / 12.0
+
+  var cost = 0.0, life = old_life, is_old = true
+  for _ in 0..given.stay * 12 {
+    if is_old and life == 0 {
+      cost += F64(given.price)
+      (life, is_old) = (full_life, false)
+    }
+
+    cost += monthly_power * if is_old { 1.0 + 0.04 * F64(given.age) } else { 1.0 }
+    if life > 0 { life -= 1 } else { cost += monthly_worth }
+  }
+
+  cost - monthly_worth * F64(life * given.parting.recovered) / 100.0
+}
+
+test "the stay costs what it would a month at a time" (given: Answers) {
+  // A year's electricity is rounded to the cent, and so are three amounts and their averages.
+  rounding = 0.5 * F64(given.stay + 6)
+  costs = futures(given)
+  expect (F64(costs.replace) - cost_by_months(given, 0)).abs() <= rounding
+
+  var keeping = 0.0
+  for life in lifespans(given) { keeping += cost_by_months(given, life) / 11.0 }
+  expect (F64(costs.keep) - keeping).abs() <= rounding
+}

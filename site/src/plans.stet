@@ -32,24 +32,34 @@ pub type Weight = Int where 0 <= it <= whole_weight
 // A part, a fee, a bill and the stay together. The bounds show that no sum can overflow.
 pub type Total = Int where -money.max_cents <= it <= money.max_cents
 
+// A part may or may not cure a fault.
+pub const max_outcomes = 2 * fault_count
+
 pub data Outcome { ending: Ending, weight: Weight, cost: Total }
-pub data Plan { path: Path, outcomes: List<Outcome> } where outcomes.size <= 2 * fault_count
+pub data Plan { path: Path, outcomes: List<Outcome> } where outcomes.size <= max_outcomes
 
 // Plans are compared by this, which is the expected cost before it's divided and rounded.
 pub fn Plan.weighted_cost(self) -> Int {
   claim never panics
   claim terminates
+  claim result.abs() <= max_outcomes * whole_weight * money.max_cents
 
   @outcomes.sum(it => it.weight * it.cost)
 }
 
-pub fn Plan.expected_cost(self) -> Int { divide_rounded(@weighted_cost(), whole_weight) }
+pub fn Plan.expected_cost(self) -> Int {
+  // It's right to the nearest cent.
+  claim -whole_weight <= 2 * (@weighted_cost() - result * whole_weight) < whole_weight
+
+  divide_rounded(@weighted_cost(), whole_weight)
+}
 
 // The outcomes that end alike, with their average cost.
 pub data Branch { key ending: Ending, chance: Chance, cost: Int }
 
 pub fn Plan.weight_of(self, ending: Ending) -> Int {
   claim never panics
+  claim 0 <= result <= max_outcomes * whole_weight
   claim every outcome in @outcomes { outcome.ending != ending or outcome.weight <= result }
 
   @outcomes.filter(it => it.ending == ending).sum(it => it.weight)

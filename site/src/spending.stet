@@ -1,12 +1,18 @@
 // How a plan's expected cost is spread over the years.
 import ./answers { Answers }
 import ./money
-import ./outlook
+import ./outlook { Years }
 import ./plans { Plan, whole_weight }
 import ./quote { Choice }
 
 // What's been spent today, then by the end of each year, and last after moving out.
 pub fn running_totals(plan: Plan, answers: Answers) -> List<Int> {
+  claim never panics
+  claim terminates
+
+  // The chart ends at the cost that's on the path's card.
+  claim result.size == answers.stay + 2 and result.last() == plan.expected_cost()
+
   replaced = plan.weight_of(:replaced)
   by_year = List.filled_by(answers.stay + 1, year => {
     to_come = replaced * still_to_come(:replace, answers, year)
@@ -17,7 +23,9 @@ pub fn running_totals(plan: Plan, answers: Answers) -> List<Int> {
   by_year + [plan.expected_cost()]
 }
 
-fn still_to_come(choice: Choice, answers: Answers, year: Int) -> Int {
+fn still_to_come(choice: Choice, answers: Answers, year: Years) -> Int {
+  claim result.abs() <= money.max_cents
+
   outlook.ledger(choice, answers, answers.stay).total()
     - outlook.ledger(choice, answers, year).spent()
 }
