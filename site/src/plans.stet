@@ -72,10 +72,7 @@ pub fn Plan.branches(self) -> List<Branch> {
   claim result.sum(it => it.chance) == odds.certain
 
   endings = Ending.all.filter(ending => @weight_of(ending) > 0)
-  prove every outcome in @outcomes { @weight_of(outcome.ending) >= outcome.weight }
-  prove endings.size > 0
   weights = endings.map(ending => @weight_of(ending))
-  prove weights[0] > 0
   chances = odds.in_proportion(weights)
   List.filled_by(endings.size, i => {
     ending = endings[i]

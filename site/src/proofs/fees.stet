@@ -50,6 +50,7 @@ proof fn path_rises_evenly(situation: Situation, path: Path, low: Price, fee: Pr
   match path {
     :replace => {}
     :diagnose => {
+      // The fee reaches a path's cost only through the call for each fault.
       prove every it in situation.suspects {
         call_cost(a, it.bill) - call_cost(b, it.bill)
           == call_cost(c, it.bill) - call_cost(d, it.bill)
@@ -69,17 +70,8 @@ proof fn path_rises_evenly(situation: Situation, path: Path, low: Price, fee: Pr
       prove every it in situation.suspects {
         plans.fallback_cost(a, fallback, it) - plans.fallback_cost(b, fallback, it)
           == plans.fallback_cost(c, fallback, it) - plans.fallback_cost(d, fallback, it)
-      } by {
-        call_rises_evenly(situation, it.full_bill, low, fee)
       }
 
-      sum_rises_evenly(
-        situation.suspects,
-        it => price + plans.fallback_cost(a, fallback, it),
-        it => price + plans.fallback_cost(b, fallback, it),
-        it => price + plans.fallback_cost(c, fallback, it),
-        it => price + plans.fallback_cost(d, fallback, it),
-      )
       prove plans.saved_by_cure(a, fault, fallback) - plans.saved_by_cure(b, fault, fallback)
         == plans.saved_by_cure(c, fault, fallback) - plans.saved_by_cure(d, fault, fallback)
     }

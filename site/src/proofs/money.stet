@@ -13,13 +13,10 @@ proof fn reads_as(typed: Str, dollars: [u8], cents: Cents) {
 
   claim parse(typed) == cents
 
-  prove every byte in fraction { byte.is_digit() }
   prove typed.trim() == typed
   prove number.trim() == number
-  prove number.cut('.') == (dollars, some(fraction))
   commas_are_dropped(dollars)
   prove dollars.replace(",", "") + "." + fraction == fixed_point_text(cents, 2)
-  prove every byte in fixed_point_text(cents, 2) { byte.is_digit() or byte == '.' }
 }
 
 spec fn is_in_threes(dollars: [u8]) -> Bool {
