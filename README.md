@@ -2,7 +2,7 @@
 
 Your washer, dryer, dishwasher or fridge has stopped, and a technician charges just to look. This
 page compares replacing it now, trying a cheap part and paying for a diagnosis, over the years that
-you expect to stay. It shows the best bet, the most that a diagnosis is worth, and the highest repair
+you expect to stay. It shows the best bet, the fees that a diagnosis is worth, and the highest repair
 quote to accept. **Its faults, odds and prices are made up.**
 
 Answer what you can, and watch the odds move on the blueprint. If you try the part in vain, say so.
@@ -17,40 +17,94 @@ few of the tests.
     stet prove
     stet release        # writes the site to site/dist
 
-## The rules, and what's proved
+## Open questions
 
-These are proved for any costs and odds, in calls that return.
+- The spec doesn't settle ties. A quote exactly at the limit is accepted. Between paths, a tie goes
+  to replacing, then to the part, and last to the diagnosis.
+- Sometimes even a free repair costs more than replacing. The page then gives the limit as "None",
+  and not $0, since no quote changes the advice.
+- Should a credited fee that's larger than the bill be refunded? It isn't.
+- Should the owner be able to fit the part herself after a diagnosis? That isn't offered, so the
+  limit only weighs a quote against replacing, and is the same for every fault.
+- With a parts warranty and a credited fee, a diagnosis can be the best first step at $89 and not
+  when it's free, since a cheap call favors trying a part first. The page then gives the range of
+  fees, and not just the highest.
+
+## The rules that must always hold
+
+These are proved for all the answers that the page allows. They reach as far as the `Report`, which
+holds the verdict's title, the limit's text, and each card's title, cost and ribbon (report.stet).
 
 - **The advised path has the lowest expected cost among those shown,** both exactly and when rounded
-  to the cent. Before the visit, replacing and diagnosing are always among them, and a part or a
-  diagnosis is advised only if it beats replacing (advice.stet). For a quote, the advice is the
-  cheaper of accepting it and replacing (quote.stet).
-- **A fee already paid never counts in favor of repairing, unless it's credited.** If it isn't, the
-  limit and the advice on a quote are those of a free visit. If it is, it counts as that much off the
+  to the cent. Whenever there are cards, just one has the "Best bet" ribbon. It's the one that the
+  verdict names, and no card costs less. A part or a diagnosis is advised only if it beats replacing
+  (advice.stet). For a quote, the advice is the cheaper of accepting it and replacing (quote.stet).
+- **A fee already paid never counts in favor of repairing, unless it's credited.** The fee has no
+  part in the odds, the bills, or the costs of keeping and replacing (advice.stet). If it isn't
+  credited, the report after the visit is that of a free one. If it is, it counts as that much off the
   quote and no more, and never saves a machine that costs more to keep than to replace (quote.stet).
 - **A quote one cent above the limit changes the advice.** Every quote up to the limit is accepted,
-  and every one above it is refused. If there's no limit, all are refused (quote.stet).
-- The faults' odds add up to exactly 100%, and a path's outcomes add up to the same as the odds
-  that it's given (odds.stet, plans.stet).
-- A diagnosis is advised at the stated highest fee, and not at one cent more, unless that fee is the
-  largest that can be typed (advice.stet).
+  and every one above it is refused. If the limit is "None", all are refused. The limit is the same
+  before the visit and after it, and its text reads back as the same cents, with or without its
+  dollar sign and its commas (money.stet).
+
+## What else is proved
+
+- **What each path costs.** A diagnosis counts the fee, and then the cheaper of repairing and
+  replacing, for each fault by its odds. A part counts its price whether or not it helps, and a
+  repair after it is at the full bill. A call ends in a repair just when the bill is within the limit.
+  Expected costs are right to the nearest cent (plans.stet).
+- **Which paths are shown.** Before the visit, replacing and diagnosing always are. If there's any
+  part to try, so is the best one, with its best fallback. No path that's left out is cheaper than
+  the advised one (advice.stet).
+- **The bills and the parts** are the table's, less what a warranty covers. An easy part is on offer
+  unless you'd rather not, or have tried one (advice.stet).
+- **The fees that a diagnosis is worth.** It's advised at every fee in the ranges that are found, and
+  at no other fee that can be typed (fees.stet).
+- **The odds add up to exactly 100%,** among the faults and among each path's outcomes. A path's
+  spending ends at its expected cost (odds.stet, report.stet, spending.stet).
+- **All allowed answers get a result.** The odds and costs stay within their bounds. Working out the
+  report, the fees and the yearly spending always ends, and never panics or overflows. The same goes
+  for reading an amount, and writing one to the cent. `stet prove` counts some helpers' claims as "for
+  calls that return", and this shows that those calls do.
 
 ## What's only tested
 
-- The figures that go into those rules: each fault's odds and bill, the remaining life, the running
-  costs, and so each path's expected cost. They're compared with sums done by hand, and the advised
-  cost with a separate decision tree on generated answers.
-- That the part on offer is the best one to try, and that a diagnosis is advised at every fee below
-  the highest and at none further above it.
-- Reading and writing amounts, saving, and all that the page draws, including that it shows the
-  advice and the limit that the rules gave.
+- That each fault's odds, the remaining life, and the costs of keeping and replacing are the right
+  figures. They're compared with sums done by hand. On generated answers, the costs are also compared
+  with a month-by-month model, and the advised cost with a separate decision tree.
+- That the views draw the report, since no claim can cover a view. A test reads back each kind of
+  report, and others copy the limit from the page into the quote's field.
+- The sentences around the verdict, including the one that words the ranges of fees. Also the chance
+  and cost of each ending on a card, the tables, the chart and the map.
+- Other ways of typing an amount, the fields and controls, and saving.
+
+## What's checked at run time
+
+An answer's range is checked as it comes from a control or from storage. The views and the chart's
+axis keep their guards on indexes and sums.
+
+## Other rules that a user would notice
+
+- A quote is the whole bill after any warranty, and before a credited fee comes off.
+- Once the fee is paid, the only paths shown are accepting the quote and replacing.
+- Only one part is ever tried. That voids the warranty, and a failure lowers its fault's odds without ruling it out.
+- A warranty covers the part or the whole bill, but not the fee.
+- A machine's unused life is credited on moving out: all if it's taken along, half if it's sold, and
+  none if it's left. So a cost can be below zero.
+- If the stay outlasts a new machine, its successor is charged only for the months that it's used.
+- Ages run to 30 years, stays from 1 to 20, electricity to 80¢ a kWh, and prices to $99,999.99.
+- A price that can't be read goes back to what it was before the edit, and the page says so. A
+  quote that can't be read counts as no quote.
+- Each appliance keeps its own answers. "Start over" clears only the open one's, and can be undone for ten seconds.
+- The figures behind the odds and the remaining life are in the page's "See the table and the assumptions".
 
 ## The code
 
 All of it is in site/src. The rules have no vars or views. `catalog` and `sheets` are the made-up
-table, `odds` and `outlook` turn `answers` into chances and costs, and `quote`, `plans` and `advice`
-decide. `money`, `spending` and `notebook` are their helpers. `owner` is the state, and the rest are
-views and their wording.
+table, `odds` and `outlook` turn `answers` into chances and costs, `quote`, `plans`, `advice` and
+`fees` decide, and `report` states the verdict. `money`, `words`, `spending` and `notebook` are their
+helpers, and the longer lemmas are in site/src/proofs. `owner` is the state, and the rest are views.
 
 The page uses Stet's look, data_table, tabs, dialog, toasts and icons. It leaves out tooltips, since
 the chart's figures are in its legend, where a phone can read them too. The appliances are plain
