@@ -22,6 +22,10 @@ pub fn Fee.left_to_pay(self, quote: Cents) -> Cents {
 
 // What a choice costs from here on. The fee is gone either way, so it's in neither.
 pub fn cost_of(choice: Choice, quote: Cents, fee: Fee, futures: Futures) -> Int {
+  spec credit = if fee.is_credited { min(fee.amount, quote) } else { 0 }
+  claim if choice == :repair { result + credit == quote + futures.keep }
+  claim if choice == :replace { result == futures.replace }
+
   match choice {
     :repair => fee.left_to_pay(quote) + futures.keep
     :replace => futures.replace
