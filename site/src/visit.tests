@@ -73,6 +73,13 @@ test "a quote that's erased or mistyped leaves no advice behind" {
   expect text(tab, ".money small").is_empty() == typed.is_empty()
 }
 
+test "a quote with a point between its thousands isn't taken for a dollar or two" {
+  tab = open_after_visit()
+  tab.type(field, "1.400")
+  expect text(tab, "#advice") == "That depends on the quote"
+  expect text(tab, ".money small") == "Type an amount such as 89.50, up to $9,999,999.99."
+}
+
 test "no quote is needed if even a free repair isn't worth it" {
   tab = open_after_visit()
   tab.type("Age", "30")
