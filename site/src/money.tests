@@ -20,6 +20,29 @@ test "what isn't plainly an amount is refused" {
   expect parse(typed) is none
 }
 
+// What a person means, whether she writes 1,400.50 or 1.400,50. A mark begins the cents if at most
+// two digits follow it, and any other mark separates thousands.
+fn meant(typed: Str) -> Int? {
+  marked = typed.replace(",", ".")
+  (before, after) = marked.cut_last('.')
+  digits = match after {
+    some(cents) if cents.size <= 2 => "{before}{cents}{"0".repeat(2 - cents.size)}"
+    else => "{marked}00"
+  }
+
+  digits.replace(".", "").to_int()
+}
+
+test "a text is read as what was meant, or not at all, whichever marks it has" {
+  var texts: List<Text> = [""]
+  for _ in 0..7 {
+    texts = texts.flat_map(text => ["0", "4", ".", ","].map(next => "{text}{next}"))
+    for typed in texts {
+      if parse(typed) is some(cents) { expect meant(typed) == cents }
+    }
+  }
+}
+
 test "an amount reads back as it was written" (cents: Cents) {
   expect parse(exact(cents)) == cents
   expect parse(short(cents)) == cents
