@@ -55,6 +55,9 @@ pub fn parse(typed: Str) -> Cents? {
   (dollars, fraction) = (trimmed.strip_prefix("$") else trimmed).trim().cut('.')
   if not has_sound_commas(dollars) { return none }
 
+  // Usd.read ignores zeros after the cents, and so would take "1.400" for $1.40.
+  if fraction is some(cents) and cents.size > 2 { return none }
+
   number = "{dollars.replace(",", "")}.{fraction else ""}"
   if not number.bytes.all(byte => byte.is_digit() or byte == '.') { return none }
   Cents.of((try Usd.read(number)).units)
