@@ -95,3 +95,16 @@ test "putting off a purchase gains nothing if the new machine will be left behin
   tab.click("Leave it")
   expect text(tab, "#limit") == "None"
 }
+
+test "a long stay doesn't scrap a sound machine" {
+  tab = open_tab("/")
+  tab.click("I've paid for a diagnosis")
+  tab.type("You expect to stay", "13")
+  tab.click("Leave it")
+
+  // One is as good as a new one, which costs $700. The other has seven years left.
+  (age, quoted) = each(("0", "500"), ("6", "0"))
+  tab.type("Age", age)
+  tab.type(field, quoted)
+  expect text(tab, "#advice") == "Accept the quote"
+}
