@@ -59,6 +59,17 @@ test "the longest stay with the dearest machine comes to exactly two of them" {
   expect ledger(:replace, dearest, dearest.stay).machines == 199_999_98
 }
 
+// The next two hold for any fair way to cost a stay. Ten amounts are rounded, by half a cent each.
+test "mending a machine that's as good as new saves the price of a new one" (drawn: Answers) {
+  costs = futures(Answers { ..drawn, age: 0, was_repaired: [false; 6] })
+  expect (costs.replace - costs.keep - drawn.price).abs() <= 5
+}
+
+test "mending never saves more than the price of a new one" (given: Answers) {
+  costs = futures(given)
+  expect costs.replace - costs.keep <= given.price + 5
+}
+
 // This lives through the stay a month at a time, in floats, by the assumptions that the page lists.
 // An old machine with no life left is replaced at once.
 fn cost_by_months(given: Answers, old_life: Int) -> F64 {
