@@ -92,7 +92,8 @@ axis keep their guards on indexes and sums.
 - A warranty covers the part or the whole bill, but not the fee.
 - A machine's unused life is credited on moving out: all if it's taken along, half if it's sold, and
   none if it's left. So a cost can be below zero.
-- If the stay outlasts a new machine, its successor is charged only for the months that it's used.
+- Any machine, mended or new, lasts from half to one and a half times as long as expected. If it
+  dies during the stay, another is bought at the full price.
 - Ages run to 30 years, stays from 1 to 20, electricity to 80¢ a kWh, and prices to $99,999.99.
 - A price that can't be read goes back to what it was before the edit, and the page says so. A
   quote that can't be read counts as no quote.
@@ -103,8 +104,9 @@ axis keep their guards on indexes and sums.
 
 All of it is in site/src. The rules have no vars or views. `catalog` and `sheets` are the made-up
 table, `odds` and `outlook` turn `answers` into chances and costs, `quote`, `plans`, `advice` and
-`fees` decide, and `report` states the verdict. `money`, `words`, `spending` and `notebook` are their
-helpers, and the longer lemmas are in site/src/proofs. `owner` is the state, and the rest are views.
+`fees` decide, and `report` states the verdict. `lifespan`, `money`, `words`, `spending` and
+`notebook` are their helpers, and the longer lemmas are in site/src/proofs. `owner` is the state, and
+the rest are views.
 
 The page uses Stet's look, data_table, tabs, dialog, toasts and icons. It leaves out tooltips, since
 the chart's figures are in its legend, where a phone can read them too. The appliances are plain

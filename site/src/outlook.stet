@@ -1,19 +1,14 @@
 // What the years of the stay cost, with the old machine mended or with a new one.
 import ./answers { Age, Answers, max_stay }
+import ./lifespan { Lifespan, Months, lifespan_count, whole }
 import ./money { divide_rounded }
 import ./quote { Choice, Futures }
 
-const lifespan_count = 11
-
-// No stay uses up more than two of the dearest machines, and its electricity costs less than that.
-pub type Outlay = Int where 0 <= it <= 2 * money.max_price
+// No stay uses up more of the dearest machines than this, and its electricity costs less.
+pub type Outlay = Int where 0 <= it <= lifespan.max_machines * money.max_price
 
 // A part of the stay.
 pub type Years = Int where 0 <= it <= max_stay
-type Months = Int where 0 <= it <= max_stay * 12
-
-// The months that a machine may last, which is half as much again as any sheet allows.
-pub type Lifespan = Int where 0 <= it <= 360
 
 // The cents spent on new machines and on electricity, and those got back on moving out.
 pub data Ledger { machines: Outlay, power: Outlay, resale: Outlay }
@@ -43,18 +38,13 @@ pub fn ledger(choice: Choice, answers: Answers, years: Years) -> Ledger {
 // since a machine that has lasted is likely a good one. Each earlier repair takes off a tenth.
 pub fn months_left(answers: Answers) -> Int {
   // A mended machine has some life left, but no more than a new one.
-  claim 0 < result <= new_life(answers)
+  claim 0 < result <= lifespan.when_new(answers.appliance)
 
-  by_age = max(new_life(answers) - 10 * answers.age, 12)
+  by_age = max(lifespan.when_new(answers.appliance) - 10 * answers.age, 12)
   divide_rounded(by_age * (10 - answers.was_repaired.count(was => was)), 10)
 }
 
-// Nobody knows when it will die, so costs are averaged over eleven lifespans, in months. They run
-// from half of the expected one to one and a half times it.
-pub fn lifespans(answers: Answers) -> List<Lifespan> {
-  expected = months_left(answers)
-  List.filled_by(lifespan_count, step => divide_rounded(expected * (5 + step), 10))
-}
+pub fn lifespans(answers: Answers) -> List<Lifespan> { lifespan.around(months_left(answers)) }
 
 // A machine uses 4% more electricity than today's model for each year of its age today.
 pub fn yearly_power(answers: Answers, age: Age) -> Int {
@@ -62,32 +52,29 @@ pub fn yearly_power(answers: Answers, age: Age) -> Int {
 }
 
 fn with_new_machine(answers: Answers, months: Months) -> Ledger {
-  life = new_life(answers)
-
-  // If the stay outlasts this machine too, the next is charged just for the months that it's used.
-  successor = divide_rounded(answers.price * max(months - life, 0), life)
+  expected = lifespan.succession(answers.appliance, months)
   Ledger {
-    machines: answers.price + successor,
+    machines: divide_rounded(answers.price * expected.machines, whole),
     power: divide_rounded(yearly_power(answers, 0) * months, 12),
-    resale: resale(answers, max(life - months, 0)),
+    resale: resale(answers, expected.unused_months),
   }
 }
 
 fn with_old_machine(answers: Answers, life: Lifespan, months: Months) -> Ledger {
   power = divide_rounded(yearly_power(answers, answers.age) * min(life, months), 12)
   if life >= months {
-    return Ledger { machines: 0, power, resale: resale(answers, life - months) }
+    return Ledger { machines: 0, power, resale: resale(answers, (life - months) * whole) }
   }
 
   afterward = with_new_machine(answers, months - life)
   Ledger { ..afterward, power: power + afterward.power }
 }
 
-fn resale(answers: Answers, unused_months: Lifespan) -> Outlay {
-  divide_rounded(answers.price * unused_months * answers.parting.recovered, new_life(answers) * 100)
+// `unused_months` is times `whole`.
+fn resale(answers: Answers, unused_months: Int) -> Outlay {
+  recovered = answers.price * unused_months * answers.parting.recovered
+  divide_rounded(recovered, lifespan.when_new(answers.appliance) * whole * 100)
 }
-
-fn new_life(answers: Answers) -> Int { answers.appliance.sheet().life_years * 12 }
 
 fn average(ledgers: [Ledger]) -> Ledger {
   require ledgers.size == lifespan_count

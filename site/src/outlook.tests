@@ -20,8 +20,10 @@ test "a new machine's unused years come back in full, by half or not at all" {
     == Ledger { machines: 1440_00, power: 330_00, resale: back }
 }
 
-test "a stay that outlasts the new machine pays for the months of the next" {
-  expect ledger(:replace, washer, 15) == Ledger { machines: 1800_00, power: 990_00, resale: 0 }
+test "a stay that may outlast the new machine counts the whole price of the next" {
+  // Three of its eleven lifespans are under nine years. So 14/11 machines are bought, of which 9/12
+  // of one is used up, and the rest is sold for half.
+  expect ledger(:replace, washer, 9) == Ledger { machines: 1832_73, power: 594_00, resale: 376_36 }
 }
 
 test "an old machine that outlasts the stay needs no successor" {
@@ -54,9 +56,11 @@ test "the dearest machine's costs are within bounds" (given: Answers) {
   expect costs.replace > 0 and costs.keep.abs() < 3 * money.max_price
 }
 
-test "the longest stay with the dearest machine comes to exactly two of them" {
+test "the longest stay with the dearest machine may take four of them" {
   dearest = Answers { appliance: :dishwasher, price: money.max_price, stay: answers.max_stay }
-  expect ledger(:replace, dearest, dearest.stay).machines == 199_999_98
+
+  // Each lasts 5 to 15 years. Two fall short of twenty in 55 of 121 ways, and three in 35 of 1,331.
+  expect ledger(:replace, dearest, dearest.stay).machines == 248_084_12
 }
 
 // The next two hold for any fair way to cost a stay. Ten amounts are rounded, by half a cent each.
@@ -70,35 +74,43 @@ test "mending never saves more than the price of a new one" (given: Answers) {
   expect costs.replace - costs.keep <= given.price + 5
 }
 
-// This lives through the stay a month at a time, in floats, by the assumptions that the page lists.
-// An old machine with no life left is replaced at once.
-fn cost_by_months(given: Answers, old_life: Int) -> F64 {
+// This works back from moving day a month at a time, in floats, by the assumptions that the page
+// lists. It gives the stay's cost for each number of months that the old machine may have left. One
+// with none left is replaced at once.
+fn costs_by_months(given: Answers) -> List<F64> {
   sheet = given.appliance.sheet()
-  full_life = sheet.life_years * 12
-  monthly_worth = F64(given.price) / F64(full_life)
-  monthly_power = F64(sheet.kwh_a_year * given.tariff) / 12.0
+  full_life = F64(sheet.life_years * 12)
+  monthly_worth = F64(given.price * given.parting.recovered) / 100.0 / full_life
+  new_power = F64(sheet.kwh_a_year * given.tariff) / 12.0
+  old_power = new_power * (1.0 + 0.04 * F64(given.age))
 
-  var cost = 0.0, life = old_life, is_old = true
+  var with_new = List.filled_by(sheet.life_years * 18 + 1, left => -monthly_worth * F64(left))
+  var with_old = copy with_new
   for _ in 0..given.stay * 12 {
-    if is_old and life == 0 {
-      cost += F64(given.price)
-      (life, is_old) = (full_life, false)
+    for left in reverse 1..with_new.size {
+      with_new[left] = new_power + with_new[left - 1]
+      with_old[left] = old_power + with_old[left - 1]
     }
 
-    cost += monthly_power * if is_old { 1.0 + 0.04 * F64(given.age) } else { 1.0 }
-    if life > 0 { life -= 1 } else { cost += monthly_worth }
+    var buying = F64(given.price)
+    for tenths in 5..=15 {
+      buying += with_new[(sheet.life_years * 12 * tenths + 5) / 10] / 11.0
+    }
+
+    (with_new[0], with_old[0]) = (buying, buying)
   }
 
-  cost - monthly_worth * F64(life * given.parting.recovered) / 100.0
+  with_old
 }
 
 test "the stay costs what it would a month at a time" (given: Answers) {
   // A year's electricity is rounded to the cent, and so are three amounts and their averages.
   rounding = 0.5 * F64(given.stay + 6)
   costs = futures(given)
-  expect (F64(costs.replace) - cost_by_months(given, 0)).abs() <= rounding
+  modeled = costs_by_months(given)
+  expect (F64(costs.replace) - modeled[0]).abs() <= rounding
 
   var keeping = 0.0
-  for life in lifespans(given) { keeping += cost_by_months(given, life) / 11.0 }
+  for life in lifespans(given) { keeping += modeled[life] / 11.0 }
   expect (F64(costs.keep) - keeping).abs() <= rounding
 }

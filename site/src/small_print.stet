@@ -89,6 +89,9 @@ view Assumptions() {
       "Each year of age takes ten months off its life, down to one year, and adds 4% to its electricity."
     </li>
     <li>
+      "Any machine, mended or new, lasts from half to one and a half times as long as expected. When it dies, you buy another."
+    </li>
+    <li>
       "A machine is worth its unused share of a new one's life. You get all of that by taking it along, and half by selling it."
     </li>
     <li>"Interest, inflation, water, your time and the days without it aren't counted."</li>

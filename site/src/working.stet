@@ -1,6 +1,7 @@
 // The sum behind the limit, so that it can be checked by hand.
 import fields
 import extra/data_table { column }
+import ./lifespan { Lifespan }
 import ./money
 import ./outlook
 import ./owner
@@ -47,13 +48,14 @@ pub view Working() {
 
 view Assumptions() {
   given = owner.given
-  lifespans = outlook.lifespans(given)
+  new_lifespans = lifespan.around(lifespan.when_new(given.appliance))
 
   <p id="life">
     "Repaired, it should last "
     <strong>"about {in_years(outlook.months_left(given))} more years"</strong>
-    ", or anywhere from {in_years(lifespans[0])} to {in_years(lifespans[lifespans.size - 1])}."
-    " If it dies before you move, you replace it then. A new one lasts {owner.sheet.life_years} years."
+    ", or anywhere from {range_of(outlook.lifespans(given))}."
+    " If it dies before you move, you replace it then."
+    " A new one lasts about {owner.sheet.life_years} years, or from {range_of(new_lifespans)}."
   </p>
   <p id="power">
     "It runs on " <strong>"{money.short(outlook.yearly_power(given, given.age))} a year"</strong>
@@ -76,6 +78,10 @@ view Conclusion() {
       "So keeping it costs " <strong>"{money.exact(-saving)} more"</strong> ", before any repair."
     }
   </p>
+}
+
+fn range_of(lifespans: [Lifespan]) -> Text {
+  "{in_years(lifespans[0])} to {in_years(lifespans[lifespans.size - 1])}"
 }
 
 fn in_years(months: Int) -> Text { (F64(months) / 12.0).to_fixed(1) }

@@ -8,6 +8,7 @@ test "the working adds up to the limit" {
   expect text(tab, ".ledger td:nth-child(2)") == "$0.00 | $81.84 | −$360.00 | −$278.16"
   expect text(tab, ".ledger td:nth-child(3)") == "$720.00 | $66.00 | −$660.00 | $126.00"
   expect text(tab, "#life").contains("about 7.0 more years, or anywhere from 3.5 to 10.5.")
+  expect text(tab, "#life").ends_with("A new one lasts about 12 years, or from 6.0 to 18.0.")
   expect text(tab, "#power") == "It runs on $81.84 a year, and a new one on $66."
   expect text(tab, "#saving")
     == "So keeping it saves $404.16, which is what a repair is worth. The $89 credit makes that a quote of $493.16."
