@@ -36,3 +36,15 @@ test "starting over can be undone, even if it was done twice and another applian
   tab.click("Fridge")
   expect tab.value("Age") == "12"
 }
+
+test "an Undo doesn't lose the answers that were given after starting over" {
+  tab = open_worked_example()
+  tab.click("Start over")
+  open_tab("/").type("Age", "12")
+  tab.click("Undo")
+  expect text(tab, "#limit") == "$493.16"
+
+  expect tab.is_visible("The washing machine's earlier answers replaced the newer ones.")
+  tab.click("Undo")
+  expect tab.value("Age") == "12" and tab.value("A new one, installed") == "700"
+}
