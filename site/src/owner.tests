@@ -1,4 +1,5 @@
-import test_tabs { open_tab }
+import json
+import test_tabs { BrowserTab, open_tab }
 import ./steps { open_worked_example, text }
 
 with test_tabs
@@ -47,4 +48,43 @@ test "an Undo doesn't lose the answers that were given after starting over" {
   expect tab.is_visible("The washing machine's earlier answers replaced the newer ones.")
   tab.click("Undo")
   expect tab.value("Age") == "12" and tab.value("A new one, installed") == "700"
+}
+
+// What's saved for each appliance.
+fn saved(tab: BrowserTab) -> List<Answers> {
+  stored = tab.stored(:local, "notebook") else panic("nothing was saved")
+  var kept = json.try_decode<Notebook>(stored) else panic("it can't be read")
+  Appliance.all.map(appliance => {
+    kept.turn_to(appliance)
+    kept.open
+  })
+}
+
+test "whatever a button replaces, the next Undo brings back" (first: Answers, later: Answers) {
+  set_time_limit(120s)
+
+  // After the visit there's no map to redraw, so it's quicker to test.
+  var kept = Notebook { open: Answers { ..first, is_fee_paid: true } }
+  tab = open_tab("/")
+  tab.store(:local, "notebook", json.encode(kept))
+  tab.click("Start over")
+  kept.open = Answers(first.appliance)
+
+  // Meanwhile another tab answers for this appliance, or for any other.
+  kept.turn_to(later.appliance)
+  kept.open = Answers { ..later, is_fee_paid: true }
+  tab.store(:local, "notebook", json.encode(kept))
+  newer = saved(tab)
+
+  var restored = copy newer
+  restored[Int(first.appliance)] = Answers { ..first, is_fee_paid: true }
+  tab.click("Undo")
+  expect saved(tab) == restored
+
+  has_replaced = later.appliance == first.appliance and restored != newer
+  expect tab.is_visible("Undo") == has_replaced
+  if has_replaced {
+    tab.click("Undo")
+    expect saved(tab) == newer
+  }
 }
