@@ -97,7 +97,8 @@ axis keep their guards on indexes and sums.
 - Ages run to 30 years, stays from 1 to 20, electricity to 80¢ a kWh, and prices to $99,999.99.
 - A price that can't be read goes back to what it was before the edit, and the page says so. A
   quote that can't be read counts as no quote.
-- Each appliance keeps its own answers. "Start over" clears only the open one's, and can be undone for ten seconds.
+- Each appliance keeps its own answers. "Start over" clears only the open one's, and can be undone
+  for ten seconds. If the Undo replaces answers that were given since, it can be undone in its turn.
 - The figures behind the odds and the remaining life are in the page's "See the table and the assumptions".
 
 ## The code

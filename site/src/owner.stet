@@ -27,20 +27,23 @@ pub fn turn_to(appliance: Appliance) {
   @edition += 1
 }
 
+// An Undo can be undone in its turn, if it replaced answers that were given meanwhile.
 pub action start_over() {
   overlap if running
 
-  before = copy @given
-  fresh = Answers(before.appliance)
-  replace_answers(fresh)
-  if before == fresh { return }
+  fresh = Answers(@given.appliance)
+  var next = copy fresh, notice = "The {fresh.appliance.noun}'s answers were cleared."
+  loop {
+    replaced = swap_in(next)
+    if replaced == fresh or replaced == next { return }
+    if not await toasts.show_with_button(notice, "Undo") { return }
 
-  if await toasts.show_with_button("The {before.appliance.noun}'s answers were cleared.", "Undo") {
-    replace_answers(before)
+    next = replaced
+    notice = "The {fresh.appliance.noun}'s earlier answers replaced the newer ones."
   }
 }
 
-fn replace_answers(answers: Answers) {
-  turn_to(answers.appliance)
-  answer(it => it = answers)
+fn swap_in(answers: Answers) -> Answers {
+  @edition += 1
+  @notebook.change(it => it.swap_in(answers))
 }

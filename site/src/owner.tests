@@ -53,18 +53,17 @@ test "an Undo doesn't lose the answers that were given after starting over" {
 // What's saved for each appliance.
 fn saved(tab: BrowserTab) -> List<Answers> {
   stored = tab.stored(:local, "notebook") else panic("nothing was saved")
-  var kept = json.try_decode<Notebook>(stored) else panic("it can't be read")
-  Appliance.all.map(appliance => {
-    kept.turn_to(appliance)
-    kept.open
-  })
+  kept = json.try_decode<Notebook>(stored) else panic("it can't be read")
+  Appliance.all.map(appliance => kept.answers_for(appliance))
 }
 
-test "whatever a button replaces, the next Undo brings back" (first: Answers, later: Answers) {
+test "whatever a button replaces, the next Undo brings back" {
   set_time_limit(120s)
 
   // After the visit there's no map to redraw, so it's quicker to test.
-  var kept = Notebook { open: Answers { ..first, is_fee_paid: true } }
+  first = Answers { ..Answers(each(Appliance.all)), is_fee_paid: true }
+  later = Answers { ..Answers(each(Appliance.all)), is_fee_paid: true, quote: 1 }
+  var kept = Notebook { open: first }
   tab = open_tab("/")
   tab.store(:local, "notebook", json.encode(kept))
   tab.click("Start over")
@@ -72,16 +71,16 @@ test "whatever a button replaces, the next Undo brings back" (first: Answers, la
 
   // Meanwhile another tab answers for this appliance, or for any other.
   kept.turn_to(later.appliance)
-  kept.open = Answers { ..later, is_fee_paid: true }
+  kept.open = later
   tab.store(:local, "notebook", json.encode(kept))
   newer = saved(tab)
 
   var restored = copy newer
-  restored[Int(first.appliance)] = Answers { ..first, is_fee_paid: true }
+  restored[Int(first.appliance)] = first
   tab.click("Undo")
   expect saved(tab) == restored
 
-  has_replaced = later.appliance == first.appliance and restored != newer
+  has_replaced = later.appliance == first.appliance
   expect tab.is_visible("Undo") == has_replaced
   if has_replaced {
     tab.click("Undo")
