@@ -22,3 +22,15 @@ test "a price that can't be read stays to be corrected, and the page says which 
   tab.focus("Age")
   expect tab.value("A new one, installed") == "1,440"
 }
+
+test "a mistyped price doesn't follow another tab to a different appliance" {
+  tab = open_worked_example()
+  tab.type("A new one, installed", "oops")
+  tab.focus("Age")
+
+  other = test_tabs.open_tab("/")
+  other.click("Fridge")
+  other.type("A new one, installed", "2000")
+  tab.type("A new one, installed", "oop")
+  expect text(tab, ".money small").ends_with("Still using $2,000.")
+}
