@@ -1,0 +1,59 @@
+import json
+import test_tabs { BrowserTab, css, open_tab }
+import ./answers { Answers }
+import ./notebook { Notebook }
+
+with test_tabs
+
+const money_fields: List<Text> = [
+  "A new one, installed",
+  "The fee just to look",
+  "The quote, after any warranty",
+]
+
+// Saves some answers as another tab would, and reads them back from every control.
+fn expect_to_show(tab: BrowserTab, given: Answers) {
+  tab.store(:local, "notebook", json.encode(Notebook { open: given }))
+
+  expect money_fields.map(field => money.parse(tab.value(field)))
+    == [some(given.price), some(given.fee), given.quote]
+  expect tab.count(css(".money small")) == 0
+  expect ["Age", "You expect to stay", "Electricity"].map(slider => tab.value(slider))
+    == ["{given.age}", "{given.stay}", "{given.tariff}"]
+  expect tab.texts(css(".options label:has(:checked)"))
+    == given.replies.map(it => "{it.label}")
+      + ["{given.warranty.label}", "{given.parting.label}", "{given.skill.label}"]
+  for id, fault in given.appliance.sheet().faults {
+    expect tab.is_checked(fault.name) == given.was_repaired[id]
+  }
+
+  expect tab.is_checked("The fee is credited toward a repair") == given.is_fee_credited
+  expect tab.value("A part you've tried in vain").to_int() == given.tried
+}
+
+// It differs from a fresh page in each kind of answer.
+const fridge = Answers {
+  appliance: :fridge,
+  age: 11,
+  replies: [:yes, :no, :unsure, :no, :yes, :yes],
+  was_repaired: [false, true, false, false, true, false],
+  warranty: :parts,
+  skill: :handy,
+  stay: 9,
+  parting: :leave,
+  price: 1999_50,
+  tariff: 25,
+  fee: 120_00,
+  is_fee_credited: false,
+  tried: 1,
+  is_fee_paid: true,
+  quote: 310_00,
+}
+
+test "the controls show what another tab has answered, whatever was left in their fields" {
+  tab = open_tab("/")
+  tab.click("I've paid for a diagnosis")
+  typed = each("45", "oops", "")
+  for field in money_fields { tab.type(field, typed) }
+  expect_to_show(tab, Answers { ..fridge, appliance: each(:washer, :fridge) })
+}
