@@ -99,6 +99,7 @@ axis keep their guards on indexes and sums.
   quote that can't be read counts as no quote.
 - Each appliance keeps its own answers. "Start over" clears only the open one's, and can be undone
   for ten seconds. If the Undo replaces answers that were given since, it can be undone in its turn.
+- All tabs show the same answers. A change in one clears anything half-typed in the others.
 - The figures behind the odds and the remaining life are in the page's "See the table and the assumptions".
 
 ## The code

@@ -8,9 +8,9 @@ import ./notebook { Notebook }
 import ./quote
 import ./report { Report }
 
-live notebook = storage.slot("notebook", Notebook {})
+live notebook = storage.slot("notebook", Notebook {}, on.outside_change: @edition += 1)
 
-// This goes up whenever the answers are replaced all at once.
+// This goes up whenever the answers are replaced all at once, here or by another tab.
 pub var edition = 0
 
 pub live given = @notebook.value.open
