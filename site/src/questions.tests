@@ -57,3 +57,12 @@ test "the controls show what another tab has answered, whatever was left in thei
   for field in money_fields { tab.type(field, typed) }
   expect_to_show(tab, Answers { ..fridge, appliance: each(:washer, :fridge) })
 }
+
+test "a saved part that isn't an easy one is shown, and can be taken back" {
+  tab = open_tab("/")
+  tab.store(:local, "notebook", `{"open":{"appliance":"washer","price":70000,"tried":4}}`)
+  expect tab.value("A part you've tried in vain") == "4"
+  expect tab.count(css(".path")) == 2
+  tab.type("A part you've tried in vain", "None yet")
+  expect tab.count(css(".path")) == 3
+}
