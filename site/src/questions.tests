@@ -1,6 +1,7 @@
 import json
 import test_tabs { BrowserTab, css, open_tab }
 import ./answers { Answers }
+import ./catalog
 import ./notebook { Notebook }
 
 with test_tabs
@@ -65,4 +66,19 @@ test "a saved part that isn't an easy one is shown, and can be taken back" {
   expect tab.count(css(".path")) == 2
   tab.type("A part you've tried in vain", "None yet")
   expect tab.count(css(".path")) == 3
+}
+
+test "each choice and each extreme that storage allows has a place in its control" {
+  set_time_limit(120s)
+  tab = open_tab("/")
+  given = Answers { ..fridge, appliance: each(catalog.Appliance.all) }
+  for tried in 0..catalog.fault_count { expect_to_show(tab, Answers { ..given, tried }) }
+  for warranty in Warranty.all { expect_to_show(tab, Answers { ..given, warranty }) }
+  for parting in Parting.all { expect_to_show(tab, Answers { ..given, parting }) }
+  for skill in Skill.all { expect_to_show(tab, Answers { ..given, skill }) }
+
+  expect_to_show(tab, Answers { ..given, age: 0, stay: 1, tariff: 0, tried: none })
+  expect_to_show(tab, Answers { ..given, age: max_age, stay: max_stay, tariff: max_tariff })
+  expect_to_show(tab, Answers { ..given, price: 0, fee: 0, quote: none })
+  expect_to_show(tab, Answers { ..given, price: max_price, fee: max_price, quote: money.max_cents })
 }
