@@ -108,7 +108,8 @@ view TriedPart() {
     <select value={owner.given.tried} on.change={answer(it => it.tried = value)}>
       <option value="">"None yet"</option>
       for id, fault in owner.sheet.faults key id {
-        if fault.is_easy { <option value="{id}">{fault.name}</option> }
+        // Saved answers can name any part.
+        if fault.is_easy or owner.given.tried == id { <option value="{id}">{fault.name}</option> }
       }
     </select>
   </label>
