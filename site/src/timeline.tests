@@ -20,3 +20,12 @@ test "pointing at the chart reads off that year" {
   expect text(tab, ".timeline p") == "Expected spending right away"
   expect text(tab, ".timeline .legend strong") == "$720.00 | $346.44 | $334.04"
 }
+
+test "a year can be read off with the keyboard" {
+  tab = open_worked_example()
+  tab.focus("I tried it, and it didn't help")  // This is the last control before the chart.
+  tab.press("tab")
+  tab.press("home")
+  expect text(tab, ".timeline p") == "Expected spending right away"
+  expect text(tab, ".timeline .legend strong") == "$720.00 | $346.44 | $334.04"
+}
