@@ -29,3 +29,29 @@ test "a year can be read off with the keyboard" {
   expect text(tab, ".timeline p") == "Expected spending right away"
   expect text(tab, ".timeline .legend strong") == "$720.00 | $346.44 | $334.04"
 }
+
+test "whatever pointing at a picture reveals, the keyboard can reach" {
+  set_time_limit(120s)
+  tab = open_worked_example()
+  stay = each(1, 7, 20)
+  tab.type("You expect to stay", "{stay}")
+
+  var by_keys = Set<Text>()
+  tab.focus("I tried it, and it didn't help")
+  tab.press("tab")
+  for _ in 0..stay + 2 {
+    by_keys.add(text(tab, "main"))
+    tab.press("left")
+  }
+
+  var by_pointer = Set<Text>()
+  for (picture, step) in [(".blueprint", 32), (".what-if .plot", 32), (".timeline .plot", 2)] {
+    for percent in 1..100 by step {
+      tab.point_at(css(picture), F64(percent), 50.0)
+      by_pointer.add(text(tab, "main"))
+    }
+  }
+
+  expect by_pointer.size == stay + 2 and by_keys.size == stay + 2
+  expect by_keys == by_pointer
+}
