@@ -111,6 +111,6 @@ table, `odds` and `outlook` turn `answers` into chances and costs, `quote`, `pla
 the rest are views.
 
 The page uses Stet's look, data_table, tabs, dialog, toasts and icons. It leaves out tooltips, since
-the chart's figures are in its legend, where a phone can read them too. The appliances are plain
-buttons, as they change the whole page and not a panel. Stet has no part for charts here, so those
-are SVG.
+the chart's figures are in its legend, for the year that a slider or the pointer picks. The
+appliances are plain buttons, as they change the whole page and not a panel. Stet has no part for
+charts here, so those are SVG.

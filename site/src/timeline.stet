@@ -1,4 +1,5 @@
 // A chart of what each path is expected to have cost, year by year.
+import ./controls { Slider }
 import ./money
 import ./owner
 import ./spending { Axis }
@@ -11,15 +12,22 @@ live axis = Axis.around(@totals.flat_map(it => it))
 live last_column = owner.given.stay + 1
 
 pub view Timeline() {
-  var pointed_at: F64? = none
-  live column = ((@pointed_at else 1.0) * F64(@last_column)).round().to_int_clamped(0, @last_column)
+  // The slider's column, or none for the last, whatever the stay. The pointer's goes before it.
+  var chosen: Int? = none
+  var pointed_at: Int? = none
+  live column = min(@pointed_at else @chosen else @last_column, @last_column)
+
+  fn choose(slid_to: Int) {
+    @chosen = if slid_to < @last_column { slid_to } else { none }
+    @pointed_at = none
+  }
 
   <section>
     <h2>"When the money goes"</h2>
     <figure class="panel timeline">
       <div
         class="plot"
-        on.pointermove={@pointed_at = event.x / event.width}
+        on.pointermove={@pointed_at = column_at(event.x / event.width)}
         on.pointerleave={@pointed_at = none}
       >
         <Scales/>
@@ -32,6 +40,14 @@ pub view Timeline() {
           ></span>
         }
       </div>
+      <Slider
+        label="Read the chart at"
+        reading={moment(@column)}
+        low={0}
+        high={@last_column}
+        number={@column}
+        on.slide={choose(value)}
+      />
       <Readout column={@column}/>
     </figure>
   </section>
@@ -88,6 +104,14 @@ view Readout(column: Int) {
       }
     </ul>
   </figcaption>
+}
+
+fn moment(column: Int) -> Text {
+  if column == 0 { "Now" } else if column < @last_column { words.years(column) } else { "The move" }
+}
+
+fn column_at(fraction: F64) -> Int {
+  (fraction * F64(@last_column)).round().to_int_clamped(0, @last_column)
 }
 
 fn across(column: Int) -> F64 { F64(column * 100) / F64(@last_column) }

@@ -46,12 +46,26 @@ test "whatever pointing at a picture reveals, the keyboard can reach" {
 
   var by_pointer = Set<Text>()
   for (picture, step) in [(".blueprint", 32), (".what-if .plot", 32), (".timeline .plot", 2)] {
+    box = tab.bounding_box(css(picture))
     for percent in 1..100 by step {
-      tab.point_at(css(picture), F64(percent), 50.0)
+      tab.point_at(css(picture), box.width * F64(percent) / 100.0, box.height / 2.0)
       by_pointer.add(text(tab, "main"))
     }
   }
 
   expect by_pointer.size == stay + 2 and by_keys.size == stay + 2
   expect by_keys == by_pointer
+}
+
+test "the slider stays at the move, or at its year, when the stay changes" {
+  tab = open_worked_example()
+  tab.type("You expect to stay", "9")
+  expect tab.value("Read the chart at") == "10"
+
+  tab.type("Read the chart at", "4")
+  tab.type("You expect to stay", "12")
+  expect text(tab, ".timeline .slider strong, .timeline p")
+    == "4 years | Expected spending after 4 years"
+  tab.type("You expect to stay", "2")
+  expect text(tab, ".timeline .slider strong") == "The move"
 }
