@@ -2,7 +2,8 @@
 //
 // They needn't start at zero. If a warranty covers the part and the fee is credited, a higher fee
 // can leave a diagnosis costing the same, while it adds to the cost of trying a part first.
-import ./advice { advise, is_open }
+import ./advice { advise, is_open, situation_of }
+import ./answers { Answers }
 import ./money { Price, max_price }
 import ./plans { Path, Situation, Suspect, call_cost, path_cost }
 import ./quote { Fee }
@@ -36,6 +37,16 @@ pub fn worthwhile(situation: Situation) -> List<Span> {
   }
 
   spans
+}
+
+// If she types any fee, a diagnosis is advised just when the spans said that it would be. This
+// doesn't rely on the helpers that the search shares with its own claim.
+pub proof fn a_typed_fee_gets_the_promised_advice(answers: Answers, fee: Price) {
+  claim (advise(situation_of(Answers { ..answers, fee })).best.path == :diagnose)
+    == covers(worthwhile(situation_of(answers)), fee)
+
+  typed = Fee { amount: fee, is_credited: answers.is_fee_credited }
+  advice.a_visit_changes_only_the_fee(answers, typed, answers.is_fee_paid, answers.quote)
 }
 
 pub spec fn covers(spans: [Span], fee: Int) -> Bool {
