@@ -19,13 +19,19 @@ few of the tests.
 
 ## Open questions
 
+- Should a second part be offered once the first has failed? It isn't, and that can cost her. A handy
+  owner of a 9-year-old washer that won't drain, turn or lock, with no noise or smell, is told to
+  replace it ($693.83) after trying the pump, where trying the door lock would come to $651.72.
+- Should the owner be able to fit the part herself after a diagnosis? That isn't offered, so the
+  limit only weighs a quote against replacing, and is the same for every fault. With a fee that isn't
+  credited, a 10-year-old washer is replaced over a $150 quote for a $25 belt.
+- Is a new machine's life as uncertain as a mended one's? The page takes it to be, so that neither
+  path is costed more kindly. A fixed life would make the limit jump when the stay passes it.
 - The spec doesn't settle ties. A quote exactly at the limit is accepted. Between paths, a tie goes
   to replacing, then to the part, and last to the diagnosis.
 - Sometimes even a free repair costs more than replacing. The page then gives the limit as "None",
   and not $0, since no quote changes the advice.
 - Should a credited fee that's larger than the bill be refunded? It isn't.
-- Should the owner be able to fit the part herself after a diagnosis? That isn't offered, so the
-  limit only weighs a quote against replacing, and is the same for every fault.
 - With a parts warranty and a credited fee, a diagnosis can be the best first step at $89 and not
   when it's free, since a cheap call favors trying a part first. The page then gives the range of
   fees, and not just the highest.
@@ -55,14 +61,16 @@ holds the verdict's title, the limit's text, and each card's title, cost and rib
   repair after it is at the full bill. A call ends in a repair just when the bill is within the limit.
   Expected costs are right to the nearest cent (plans.stet).
 - **Which paths are shown.** Before the visit, replacing and diagnosing always are. If there's any
-  part to try, so is the best one, with its best fallback. No path that's left out is cheaper than
-  the advised one (advice.stet).
+  part to try, so is the best one, with its best fallback. No other part on offer, with either
+  fallback, is cheaper than the advised path (advice.stet).
 - **The bills and the parts** are the table's, less what a warranty covers. An easy part is on offer
   unless you'd rather not, or have tried one (advice.stet).
 - **The fees that a diagnosis is worth.** It's advised at every fee in the ranges that are found, and
   at no other fee that can be typed (fees.stet).
 - **The odds add up to exactly 100%,** among the faults and among each path's outcomes. A path's
   spending ends at its expected cost (odds.stet, report.stet, spending.stet).
+- **No appliance's answers are lost** by turning to another. Replacing one's hands them back, and
+  leaves the others' alone (notebook.stet). That Undo then offers them is only tested.
 - **All allowed answers get a result.** The odds and costs stay within their bounds. Working out the
   report, the fees and the yearly spending always ends, and never panics or overflows. The same goes
   for reading an amount, and writing one to the cent. `stet prove` counts some helpers' claims as "for
@@ -72,7 +80,9 @@ holds the verdict's title, the limit's text, and each card's title, cost and rib
 
 - That each fault's odds, the remaining life, and the costs of keeping and replacing are the right
   figures. They're compared with sums done by hand. On generated answers, the costs are also compared
-  with a month-by-month model, and the advised cost with a separate decision tree.
+  with a month-by-month model, and the advised cost with a separate decision tree. And, but for
+  rounding, a repair never saves more than a new machine's price, and saves just that at age 0 with
+  no earlier repairs.
 - That the views draw the report, since no claim can cover a view. A test reads back each kind of
   report, and others copy the limit from the page into the quote's field.
 - The sentences around the verdict, including the one that words the ranges of fees. Also the chance
@@ -95,6 +105,7 @@ axis keep their guards on indexes and sums.
 - Any machine, mended or new, lasts from half to one and a half times as long as expected. If it
   dies during the stay, another is bought at the full price.
 - Ages run to 30 years, stays from 1 to 20, electricity to 80¢ a kWh, and prices to $99,999.99.
+- An amount has at most two digits after its point, and commas only between its thousands.
 - A price that can't be read goes back to what it was before the edit, and the page says so. A
   quote that can't be read counts as no quote.
 - Each appliance keeps its own answers. "Start over" clears only the open one's, and can be undone
