@@ -19,22 +19,11 @@ few of the tests.
 
 ## Open questions
 
-- Should a second part be offered once the first has failed? It isn't, and that can cost her. A handy
-  owner of a 9-year-old washer that won't drain, turn or lock, with no noise or smell, is told to
-  replace it ($693.83) after trying the pump, where trying the door lock would come to $651.72.
-- Should the owner be able to fit the part herself after a diagnosis? That isn't offered, so the
-  limit only weighs a quote against replacing, and is the same for every fault. With a fee that isn't
-  credited, a 10-year-old washer is replaced over a $150 quote for a $25 belt.
-- Is a new machine's life as uncertain as a mended one's? The page takes it to be, so that neither
-  path is costed more kindly. A fixed life would make the limit jump when the stay passes it.
-- The spec doesn't settle ties. A quote exactly at the limit is accepted. Between paths, a tie goes
-  to replacing, then to the part, and last to the diagnosis.
-- Sometimes even a free repair costs more than replacing. The page then gives the limit as "None",
-  and not $0, since no quote changes the advice.
-- Should a credited fee that's larger than the bill be refunded? It isn't.
-- With a parts warranty and a credited fee, a diagnosis can be the best first step at $89 and not
-  when it's free, since a cheap call favors trying a part first. The page then gives the range of
-  fees, and not just the highest.
+- Should the page remember more than one part tried in vain? It keeps only the latest. If the pump
+  didn't help, and then nor did the belt that the technician named, finding the pump offers it again.
+- With "Not sure, or something else", the verdict, the limit and the cards are as they always were,
+  with no warning. The fault table still says what each fault would mean if she named it, which can be
+  a lower limit or "Fit it yourself". Should it leave those out?
 
 ## The rules that must always hold
 
@@ -97,8 +86,28 @@ axis keep their guards on indexes and sums.
 ## Other rules that a user would notice
 
 - A quote is the whole bill after any warranty, and before a credited fee comes off.
-- Once the fee is paid, the only paths shown are accepting the quote and replacing.
-- Only one part is ever tried. That voids the warranty, and a failure lowers its fault's odds without ruling it out.
+- What the technician found counts only after the visit. A named fault then stands at 100%, and the
+  verdict says how far the quote is from its usual bill, which is after any warranty.
+- The replies to a quote are accepting it, replacing and, if the named fault is an easy one, fitting
+  its part. That isn't offered if you'd rather not, or have tried that same part in vain.
+- Fitting costs the part, and works 70% or 90% of the time. Otherwise you replace the machine or pay
+  the fault's usual bill, whichever is cheaper, with no warranty, no credit and no further fee. Its
+  cost is rounded to the nearest cent, halves up, before any comparison.
+- The part's price can be typed after the visit. It returns to the table's when the finding changes,
+  and doesn't change the usual bill.
+- "I fitted it, and it didn't help" makes that the part tried in vain, empties the quote and unticks
+  the credit. It can be undone, like "Start over".
+- The limit is the highest quote at which accepting costs no more than any other reply. If even a free
+  repair costs more than replacing, it's "None", and not $0.
+- Before the visit, a diagnosis counts fitting as a third reply to each fault, at the table's price.
+  The big limit weighs a quote only against replacing, and warns if some faults have a lower one.
+- Only one part is tried without a diagnosis. Fitting any part voids the warranty, and a failure
+  lowers its fault's odds without ruling it out.
+- Between replies, a tie goes to the quote, then to replacing, and last to fitting. Between paths, it
+  goes to replacing, then to the part, and last to the diagnosis.
+- A credited fee that's larger than the bill isn't refunded.
+- A diagnosis can be the best first step at $89 and not when it's free, since a cheap call favors
+  trying a part first. So the page gives each range of fees that it's worth, and not just the highest.
 - A warranty covers the part or the whole bill, but not the fee.
 - A machine's unused life is credited on moving out: all if it's taken along, half if it's sold, and
   none if it's left. So a cost can be below zero.
