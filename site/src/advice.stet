@@ -155,6 +155,7 @@ fn bill(fault: Fault, warranty: Warranty) -> Price {
 }
 
 // The fee and the quote have no part in the odds, the bills, or the costs of keeping and replacing.
+// Nor has the visit itself, unless it found something.
 pub proof fn a_visit_changes_only_the_fee(
   answers: Answers,
   fee: Fee,
@@ -168,6 +169,8 @@ pub proof fn a_visit_changes_only_the_fee(
     is_fee_paid,
     quote: quoted,
   }
+
+  require is_fee_paid == answers.is_fee_paid or answers.finding is none
 
   claim situation_of(visited) == Situation { ..situation_of(answers), fee }
 }

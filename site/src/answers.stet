@@ -57,6 +57,8 @@ pub data Answers {
   tried: FaultId? = none,
   is_fee_paid: Bool = false,
   quote: Cents? = none,
+  // The fault that the technician named.
+  finding: FaultId? = none,
 }
 
 pub fn Answers.new(appliance: Appliance) -> Answers {
@@ -66,4 +68,9 @@ pub fn Answers.new(appliance: Appliance) -> Answers {
 // Fitting a part oneself voids the warranty.
 pub fn Answers.valid_warranty(self) -> Warranty {
   if @tried is none { @warranty } else { :expired }
+}
+
+// A finding is kept while "Nobody has looked yet" is chosen, but doesn't count.
+pub fn Answers.known_fault(self) -> FaultId? {
+  if @is_fee_paid { @finding } else { none }
 }

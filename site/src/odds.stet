@@ -14,6 +14,13 @@ pub fn chances(answers: Answers) -> List<Chance> {
   claim result.size == fault_count and result.sum() == certain
   claim never panics
   claim terminates
+  claim if answers.is_fee_paid and answers.finding is some(found) { result[found] == certain }
+
+  if answers.known_fault() is some(found) {
+    var known: List<Chance> = List.filled(fault_count, 0)
+    known[found] = certain
+    return known
+  }
 
   faults = answers.appliance.sheet().faults
   in_proportion(List.filled_by(fault_count, id => weight(faults[id], id, answers)))
@@ -32,7 +39,7 @@ pub fn in_proportion(weights: [Int]) -> List<Chance> {
 
 // Only the ratios between weights matter, so each factor has whatever scale keeps it whole.
 fn weight(fault: Fault, id: FaultId, answers: Answers) -> Int {
-  // No answers rule a fault out.
+  // Nothing but a finding rules a fault out.
   claim result > 0
 
   var product = fault.share * age_factor(fault.cause, answers.age)

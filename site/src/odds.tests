@@ -41,4 +41,10 @@ test "a part that didn't help becomes less likely" {
     == [78, 166, 142, 189, 236, 189]
 }
 
+test "a finding outweighs the symptoms and a part that didn't help" {
+  answers = Answers { ..washer, replies: [:yes, :no, :no, :no, :no, :no], tried: 2, finding: 2 }
+  expect chances(Answers { ..answers, is_fee_paid: true }) == [0, 0, 1000, 0, 0, 0]
+  expect chances(answers) == chances(Answers { ..answers, finding: none })
+}
+
 test "any answers have odds" (answers: Answers) { expect chances(answers).sum() == 1000 }

@@ -30,6 +30,7 @@ fn expect_to_show(tab: BrowserTab, given: Answers) {
 
   expect tab.is_checked("The fee is credited toward a repair") == given.is_fee_credited
   expect tab.value("A part you've tried in vain").to_int() == given.tried
+  expect tab.value("What did the technician find?").to_int() == given.finding
 }
 
 // It differs from a fresh page in each kind of answer.
@@ -49,6 +50,7 @@ const fridge = Answers {
   tried: 1,
   is_fee_paid: true,
   quote: 310_00,
+  finding: 0,
 }
 
 test "the controls show what another tab has answered, whatever was left in their fields" {
@@ -73,11 +75,12 @@ test "each choice and each extreme that storage allows has a place in its contro
   tab = open_tab("/")
   given = Answers { ..fridge, appliance: each(catalog.Appliance.all) }
   for tried in 0..catalog.fault_count { expect_to_show(tab, Answers { ..given, tried }) }
+  for finding in 0..catalog.fault_count { expect_to_show(tab, Answers { ..given, finding }) }
   for warranty in Warranty.all { expect_to_show(tab, Answers { ..given, warranty }) }
   for parting in Parting.all { expect_to_show(tab, Answers { ..given, parting }) }
   for skill in Skill.all { expect_to_show(tab, Answers { ..given, skill }) }
 
-  expect_to_show(tab, Answers { ..given, age: 0, stay: 1, tariff: 0, tried: none })
+  expect_to_show(tab, Answers { ..given, age: 0, stay: 1, tariff: 0, tried: none, finding: none })
   expect_to_show(tab, Answers { ..given, age: max_age, stay: max_stay, tariff: max_tariff })
   expect_to_show(tab, Answers { ..given, price: 0, fee: 0, quote: none })
   expect_to_show(tab, Answers { ..given, price: max_price, fee: max_price, quote: money.max_cents })

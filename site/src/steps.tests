@@ -20,3 +20,15 @@ pub fn open_worked_example() -> BrowserTab {
   tab.click("Take it along")
   tab
 }
+
+pub const finding_field = "What did the technician find?"
+pub const quote_field = "The quote, after any warranty"
+
+// The fresh washer, after the visit. Its stay costs $280.53 if it's mended and $693.83 if it's
+// replaced, and the $89 fee is credited.
+pub fn open_with_finding(fault: Str) -> BrowserTab {
+  tab = open_tab("/")
+  tab.click("I've paid for a diagnosis")
+  tab.type(finding_field, fault)
+  tab
+}

@@ -50,7 +50,13 @@ view Cell(line: Line, field: Str) {
     }
     "chance" => {
       <span class="track"><span style.width="{F64(line.chance) / 10.0}%"></span></span>
-      <strong class="chance">{words.percent(line.chance)}</strong>
+      <strong class="chance">
+        if line.chance == 0 and owner.given.known_fault() is not none {
+          "0%"
+        } else {
+          {words.percent(line.chance)}
+        }
+      </strong>
     }
     "bill" => <span class="bill">
       if line.bill == 0 { "Covered" } else { {money.short(line.bill)} }

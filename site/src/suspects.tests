@@ -1,5 +1,5 @@
 import test_tabs { css }
-import ./steps { open_worked_example, reply, text }
+import ./steps { open_with_finding, open_worked_example, reply, text }
 
 with test_tabs
 
@@ -54,4 +54,15 @@ test "no column is cut off at the widths where the table and the drawing share a
     tab.resize(width, 800)
     expect not tab.overflows_horizontally(css(".odds"))
   }
+}
+
+test "a finding stands at 100%, but only after the visit" {
+  tab = open_with_finding("Drum bearings")
+  tab.reload()
+  expect tab.texts(css(".odds .fault"))[0] == "Drum bearings"
+  expect text(tab, ".odds .chance") == "100.0% | 0% | 0% | 0% | 0% | 0%"
+  expect tab.attribute(css(`.glow[cx="130"]`), "r") == "62" and tab.count(css(`.glow[r="0"]`)) == 5
+
+  tab.click("Nobody has looked yet")
+  expect text(tab, ".odds .chance") == "22.0% | 20.0% | 16.0% | 16.0% | 14.0% | 12.0%"
 }

@@ -9,6 +9,7 @@ import ./words
 
 pub view QuoteVerdict() {
   <Verdict>
+    <Finding/>
     <MoneyField
       label="The quote, after any warranty"
       amount={owner.given.quote}
@@ -19,8 +20,31 @@ pub view QuoteVerdict() {
     if owner.given.quote is some(quoted) and owner.limit is some(limit) {
       <p id="gap"><strong>{gap(quoted, limit)}</strong></p>
     }
+    <UsualBill/>
     <p id="sunk">{fee_remark(owner.situation.fee)}</p>
   </Verdict>
+}
+
+view Finding() {
+  <label class="finding">
+    "What did the technician find?"
+    <select value={owner.given.finding} on.change={owner.answer(it => it.finding = value)}>
+      <option value="">"Not sure, or something else"</option>
+      for id, fault in owner.sheet.faults key id { <option value="{id}">{fault.name}</option> }
+    </select>
+  </label>
+}
+
+view UsualBill() {
+  found = owner.given.known_fault() else return
+  quoted = owner.given.quote else return
+  bill = owner.situation.suspects[found].bill
+
+  <p id="usual">
+    if quoted == bill { "The quote is just" } else { "The quote is {distance(quoted, bill)}" }
+    " the usual bill for the {words.part_name(found, owner.sheet)}, which is {money.short(bill)}"
+    if owner.given.valid_warranty() == :expired { "." } else { " under your warranty." }
+  </p>
 }
 
 pub view QuoteChoices() {
@@ -50,8 +74,12 @@ fn gap(quoted: Cents, limit: Cents) -> Text {
     return "That's exactly your limit. A tie goes to the repair."
   }
 
-  side = if quoted < limit { "under" } else { "over" }
-  "That's {money.exact((quoted - limit).abs())} {side} your limit."
+  "That's {distance(quoted, limit)} your limit."
+}
+
+fn distance(quoted: Cents, mark: Cents) -> Text {
+  side = if quoted < mark { "under" } else { "over" }
+  "{money.exact((quoted - mark).abs())} {side}"
 }
 
 fn fee_remark(fee: Fee) -> Text {

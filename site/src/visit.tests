@@ -1,5 +1,5 @@
 import test_tabs { BrowserTab, open_tab }
-import ./steps { open_worked_example, text }
+import ./steps { finding_field, open_with_finding, open_worked_example, quote_field, text }
 
 with test_tabs
 
@@ -107,4 +107,22 @@ test "a long stay doesn't scrap a sound machine" {
   tab.type("Age", age)
   tab.type(field, quoted)
   expect text(tab, "#advice") == "Accept the quote"
+}
+
+test "the verdict says how far the quote is from the usual bill of what was found" {
+  tab = open_with_finding("Drive belt")
+  expect text(tab, "#usual") == ""
+  tab.type(quote_field, "480")
+  expect text(tab, "#usual")
+    == "The quote is $330.00 over the usual bill for the drive belt, which is $150."
+  tab.type(finding_field, "Drum bearings")
+  expect text(tab, "#usual")
+    == "The quote is $100.00 under the usual bill for the drum bearings, which is $580."
+
+  tab.click("Parts only")
+  tab.type(quote_field, "420")
+  expect text(tab, "#usual")
+    == "The quote is just the usual bill for the drum bearings, which is $420 under your warranty."
+  tab.type(finding_field, "Not sure, or something else")
+  expect text(tab, "#usual") == ""
 }

@@ -9,10 +9,13 @@ pub fn years(count: Int) -> Text {
   if count == 0 { "under a year" } else { count.with_noun("year", "years") }
 }
 
+// A fault's part, as it's written in the middle of a sentence.
+pub fn part_name(fault: Int, sheet: Sheet) -> Text { sheet.faults[fault].name.lower_ascii() }
+
 pub fn title(path: Path, sheet: Sheet) -> Text {
   match path {
     :replace => "Replace it now"
-    :try_part(fault, _, _) => "Try a new {sheet.faults[fault].name.lower_ascii()}"
+    :try_part(fault, _, _) => "Try a new {part_name(fault, sheet)}"
     :diagnose => "Pay for a diagnosis"
   }
 }
