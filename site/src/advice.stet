@@ -1,6 +1,7 @@
 // Which path is the best bet, before anyone has been paid to look.
 import ./answers { Answers, Warranty }
 import ./catalog { Fault, fault_count }
+import ./fitting { Fitting }
 import ./money { Cents, Price }
 import ./odds
 import ./outlook
@@ -110,22 +111,20 @@ pub fn situation_of(answers: Answers) -> Situation {
   claim result.futures == outlook.futures(answers) and result.success == answers.skill.success
   claim result.suspects.size == fault_count and result.suspects.sum(it => it.chance) == odds.certain
   claim every id, suspect in result.suspects {
-    suspect.chance == odds.chances(answers)[id]
-      and is_priced_from(suspect, answers.appliance.sheet().faults[id], answers)
+    suspect.chance == odds.chances(answers)[id] and is_priced_from(suspect, id, answers)
   }
 
   faults = answers.appliance.sheet().faults
   chances = odds.chances(answers)
-
-  // A plan allows for one part, so none is offered after the first has failed.
-  would_try = answers.skill != :unwilling and answers.tried is none
 
   Situation {
     suspects: List.filled_by(fault_count, id => Suspect {
       chance: chances[id],
       bill: bill(faults[id], answers.valid_warranty()),
       full_bill: bill(faults[id], :expired),
-      part: if would_try and faults[id].is_easy { faults[id].part * 100 } else { none },
+      // Only one part is tried on a guess, so none is offered after the first has failed.
+      part: if answers.tried is none { own_part(faults[id], answers) } else { none },
+      named_part: if answers.tried != id { own_part(faults[id], answers) } else { none },
     }),
     success: answers.skill.success,
     fee: Fee { amount: answers.fee, is_credited: answers.is_fee_credited },
@@ -133,17 +132,34 @@ pub fn situation_of(answers: Answers) -> Situation {
   }
 }
 
+// The third reply to a quote, if the technician has named a fault whose part she could fit.
+pub fn fitting_of(answers: Answers) -> Fitting? {
+  situation = situation_of(answers)
+  situation.fitting(situation.suspects[try answers.known_fault()])
+}
+
 // She's charged the sheet's prices, less what a warranty covers while she has tried no part.
-pub spec fn is_priced_from(suspect: Suspect, fault: Fault, answers: Answers) -> Bool {
+pub spec fn is_priced_from(suspect: Suspect, id: Int, answers: Answers) -> Bool {
+  fault = answers.appliance.sheet().faults.get(id) else return false
   (part, labor) = (fault.part * 100, fault.labor * 100)
   is_untouched = answers.tried is none
   covered_part = if is_untouched and answers.warranty != :expired { part } else { 0 }
   covered_labor = if is_untouched and answers.warranty == :full { labor } else { 0 }
-  is_offered = is_untouched and fault.is_easy and answers.skill != :unwilling
+  could_fit = fault.is_easy and answers.skill != :unwilling
 
   suspect.full_bill == part + labor
     and suspect.bill == part + labor - covered_part - covered_labor
-    and if is_offered { suspect.part == part } else { suspect.part is none }
+    and (if could_fit and is_untouched { suspect.part == part } else { suspect.part is none })
+    and if could_fit and answers.tried != id {
+      suspect.named_part == part
+    } else {
+      suspect.named_part is none
+    }
+}
+
+// The table's price of a part, if it's one that the owner would fit herself.
+fn own_part(fault: Fault, answers: Answers) -> Price? {
+  if fault.is_easy and answers.skill != :unwilling { fault.part * 100 } else { none }
 }
 
 fn bill(fault: Fault, warranty: Warranty) -> Price {

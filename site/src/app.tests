@@ -54,6 +54,7 @@ const verdicts: List<(Answers, Text)> = [
   (paid, "That depends on the quote"),
   (Answers { ..paid, quote: 100_00 }, "Accept the quote"),
   (Answers { ..paid, quote: money.max_cents }, "Replace it now"),
+  (Answers { ..paid, finding: 2, quote: 480_00 }, "Fit the drive belt yourself"),
   (Answers { ..paid, age: 30 }, "Replace it now"),
   (Answers { ..paid, age: 30, quote: 0 }, "Replace it now"),
 ]

@@ -2,7 +2,7 @@
 import ./answers { Age, Answers, max_stay }
 import ./lifespan { Lifespan, Months, lifespan_count, whole }
 import ./money { divide_rounded }
-import ./quote { Choice, Futures }
+import ./quote { Fate, Futures }
 
 // No stay uses up more of the dearest machines than this, and its electricity costs less.
 pub type Outlay = Int where 0 <= it <= lifespan.max_machines * money.max_price
@@ -26,9 +26,9 @@ pub fn futures(answers: Answers) -> Futures {
   }
 }
 
-// What follows a choice over its first `years`, apart from the bill for the repair itself.
-pub fn ledger(choice: Choice, answers: Answers, years: Years) -> Ledger {
-  match choice {
+// What follows a repair or a replacement over its first `years`, apart from the repair's bill.
+pub fn ledger(fate: Fate, answers: Answers, years: Years) -> Ledger {
+  match fate {
     :repair => average(lifespans(answers).map(life => with_old_machine(answers, life, years * 12)))
     :replace => with_new_machine(answers, years * 12)
   }

@@ -45,9 +45,9 @@ test "a purchase counts by the chance that it's needed" {
   expect ledger(:repair, washer, 5).machines == 392_73
 }
 
-test "spending only grows with the years" (given: Answers, choice: Choice) {
+test "spending only grows with the years" (given: Answers, fate: Fate) {
   for year in 0..given.stay {
-    expect ledger(choice, given, year).spent() <= ledger(choice, given, year + 1).spent()
+    expect ledger(fate, given, year).spent() <= ledger(fate, given, year + 1).spent()
   }
 }
 

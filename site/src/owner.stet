@@ -1,7 +1,7 @@
 // The page's state: what the owner has answered, and what follows from that.
 import storage
 import widgets/toasts
-import ./advice { advise, situation_of }
+import ./advice { advise, fitting_of, situation_of }
 import ./answers { Answers }
 import ./catalog { Appliance }
 import ./notebook { Notebook }
@@ -17,7 +17,8 @@ pub live given = @notebook.value.open
 pub live sheet = @given.appliance.sheet()
 pub live situation = situation_of(@given)
 pub live advised = advise(@situation)
-pub live limit = quote.limit(@situation.fee, @situation.futures)
+pub live fitting = fitting_of(@given)
+pub live limit = quote.limit(@situation.fee, @situation.futures, @fitting)
 pub live stated = Report(@given)
 
 pub fn answer(change: pure fn(edit Answers)) { @notebook.change(it => change(edit it.open)) }

@@ -49,7 +49,7 @@ view PlanCard(card: Card, plan: Plan) {
   </CardFrame>
 }
 
-view Branches(branches: List<Branch>) {
+pub view Branches(branches: List<Branch>) {
   <div class="bar" aria-hidden="true">
     for branch in branches {
       <span class={ending_tone(branch.ending)} style.flex-grow="{branch.chance}"></span>

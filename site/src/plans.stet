@@ -1,9 +1,10 @@
 // The paths that the owner can take, and the ways that each can end.
 import ./answers { Percent }
 import ./catalog { fault_count }
+import ./fitting { Fitting }
 import ./money { Price, divide_rounded }
 import ./odds { Chance }
-import ./quote { Fee, Futures }
+import ./quote { Fate, Fee, Futures, Total }
 
 // A fault, as far as money goes.
 pub data Suspect {
@@ -11,12 +12,18 @@ pub data Suspect {
   // What a technician would charge, and what they would if the warranty were void.
   bill: Price,
   full_bill: Price,
-  // The price of the part, if the owner could try it.
+  // The price of the part, if the owner could try it on a guess.
   part: Price?,
+  // And if she could fit it once a technician has named this fault.
+  named_part: Price? = none,
 }
 
 pub type Suspects = List<Suspect> where it.size <= fault_count
 pub data Situation { suspects: Suspects, success: Percent, fee: Fee, futures: Futures }
+
+pub fn Situation.fitting(self, suspect: Suspect) -> Fitting? {
+  Fitting(try suspect.named_part, @success, suspect.full_bill, @futures)
+}
 
 // What the owner does if the part doesn't help.
 pub type Fallback = replace | diagnose
@@ -28,9 +35,6 @@ pub type Ending = fixed_by_owner | repaired | replaced
 pub const whole_weight = odds.certain * 100
 
 pub type Weight = Int where 0 <= it <= whole_weight
-
-// A part, a fee, a bill and the stay together. The bounds show that no sum can overflow.
-pub type Total = Int where -money.max_cents <= it <= money.max_cents
 
 // A part may or may not cure a fault.
 pub const max_outcomes = 2 * fault_count
@@ -81,6 +85,24 @@ pub fn Plan.branches(self) -> List<Branch> {
   })
 }
 
+pub fn fitting_branches(fitting: Fitting) -> List<Branch> {
+  claim result.sum(it => it.chance) == odds.certain
+
+  cured = fitting.success * odds.certain / 100
+  [
+    Branch { ending: :fixed_by_owner, chance: cured, cost: fitting.cost_if_cured },
+    Branch {
+      ending: ending_of(fitting.fallback),
+      chance: odds.certain - cured,
+      cost: fitting.cost_if_not,
+    },
+  ]
+}
+
+fn ending_of(fate: Fate) -> Ending {
+  if fate == :repair { :repaired } else { :replaced }
+}
+
 // What a call to the technician comes to in all, if the owner then does whichever is cheaper. This
 // and the next three say what a path should cost, and share no code with the plans or with `quote`.
 pub spec fn call_cost(situation: Situation, bill: Int) -> Int {
@@ -118,7 +140,7 @@ pub spec fn saved_by_cure(situation: Situation, fault: Int, fallback: Fallback) 
 
 // A call ends in a repair just when the bill is within the limit that the page states.
 pub spec fn ending_at(situation: Situation, bill: Int) -> Ending {
-  limit = quote.limit(situation.fee, situation.futures) else return :replaced
+  limit = quote.limit(situation.fee, situation.futures, none) else return :replaced
   if bill <= limit { :repaired } else { :replaced }
 }
 
@@ -227,7 +249,7 @@ fn visit(situation: Situation, bill: Price, weight: Weight) -> Outcome {
   claim result.cost >= situation.fee.amount + min(situation.futures.keep, situation.futures.replace)
 
   (fee, futures) = (situation.fee, situation.futures)
-  choice = quote.judge(bill, fee, futures)
+  choice = quote.judge(bill, fee, futures, none)
   Outcome {
     ending: if choice == :repair { :repaired } else { :replaced },
     weight,

@@ -1,16 +1,29 @@
 // The decision once the technician has been paid and has named a price.
+import ./answers { Percent }
+import ./fitting { Fitting }
 import ./money { Cents, Price }
 
 // A cost in cents over the whole stay. It's below zero if the machine is worth more at the end
 // than was spent on it.
 pub type Cost = Int where -100_000_000 <= it <= 100_000_000
 
+// A part, a fee, a bill and the stay together. The bounds show that no sum can overflow.
+pub type Total = Int where -money.max_cents <= it <= money.max_cents
+
 // What the stay costs with the old machine working again, and with a new one bought today.
 pub data Futures { keep: Cost, replace: Cost }
 
 pub data Fee { amount: Price, is_credited: Bool }
 
-pub type Choice = repair | replace
+// What becomes of the machine.
+pub type Fate = repair | replace
+
+// A reply to a quote.
+pub type Choice = repair | replace | fit(Fitting)
+
+pub fn choices(fitting: Fitting?) -> List<Choice> {
+  if fitting is some(offered) { [:repair, :replace, :fit(offered)] } else { [:repair, :replace] }
+}
 
 // What's left to pay of a quote. A credit larger than the quote isn't refunded.
 pub fn Fee.left_to_pay(self, quote: Cents) -> Cents {
@@ -20,64 +33,99 @@ pub fn Fee.left_to_pay(self, quote: Cents) -> Cents {
   if @is_credited { max(quote - @amount, 0) } else { quote }
 }
 
-// What a choice costs from here on. The fee is gone either way, so it's in neither.
+// What a choice costs from here on. The fee is gone either way, so it's in none of them.
 pub fn cost_of(choice: Choice, quote: Cents, fee: Fee, futures: Futures) -> Int {
   spec credit = if fee.is_credited { min(fee.amount, quote) } else { 0 }
   claim if choice == :repair { result + credit == quote + futures.keep }
   claim if choice == :replace { result == futures.replace }
+  claim if choice is :fit(fitting) { result == fitting.cost }
 
   match choice {
     :repair => fee.left_to_pay(quote) + futures.keep
     :replace => futures.replace
+    :fit(fitting) => fitting.cost
   }
+}
+
+// The best reply to a quote that's too high. A tie goes to replacing, which is the lesser bother.
+pub fn rival(futures: Futures, fitting: Fitting?) -> Choice {
+  if fitting is some(offered) and offered.cost < futures.replace { :fit(offered) } else { :replace }
 }
 
 // A tie goes to the repair, which keeps a machine off the scrap heap.
-pub fn judge(quote: Cents, fee: Fee, futures: Futures) -> Choice {
+pub fn judge(quote: Cents, fee: Fee, futures: Futures, fitting: Fitting?) -> Choice {
   claim never panics
   claim terminates
-  claim every other: Choice {
+  claim choices(fitting).has(result)
+  claim every other in choices(fitting) {
     cost_of(result, quote, fee, futures) <= cost_of(other, quote, fee, futures)
   }
 
-  if cost_of(:repair, quote, fee, futures) <= futures.replace { :repair } else { :replace }
+  // Ties go to the quote, then to replacing, and last to fitting.
+  claim result == :repair
+    or cost_of(result, quote, fee, futures) < cost_of(:repair, quote, fee, futures)
+  claim if result is :fit(offered) { offered.cost < futures.replace }
+
+  other = rival(futures, fitting)
+  is_fair = cost_of(:repair, quote, fee, futures) <= cost_of(other, quote, fee, futures)
+  if is_fair { :repair } else { other }
 }
 
 // The highest quote to accept, or none if even a free repair would cost more in the end.
-pub fn limit(fee: Fee, futures: Futures) -> Cents? {
+pub fn limit(fee: Fee, futures: Futures, fitting: Fitting?) -> Cents? {
   claim never panics
   claim terminates
   claim match result {
     some(highest) => every quote: Cents {
-      (judge(quote, fee, futures) == :repair) == (quote <= highest)
+      (judge(quote, fee, futures, fitting) == :repair) == (quote <= highest)
     }
-    none => every quote: Cents { judge(quote, fee, futures) == :replace }
+    none => every quote: Cents { judge(quote, fee, futures, fitting) != :repair }
   }
 
   // One cent more is still a quote that can be given.
   claim if result is some(highest) { highest < money.max_cents }
 
-  saving = futures.replace - futures.keep
+  saving = repair_worth(futures, fitting)
   if saving < 0 { return none }
   if fee.is_credited { saving + fee.amount } else { saving }
 }
 
+// What a free repair would save, against the best of the other replies.
+pub fn repair_worth(futures: Futures, fitting: Fitting?) -> Int {
+  min(futures.replace, fitting?.cost else futures.replace) - futures.keep
+}
+
 // A fee that isn't credited leaves the advice and the limit just as a free visit would.
-pub proof fn a_paid_fee_is_sunk(quote: Cents, amount: Price, futures: Futures) {
+pub proof fn a_paid_fee_is_sunk(quote: Cents, amount: Price, futures: Futures, fitting: Fitting?) {
   spec paid = Fee { amount, is_credited: false }
   spec free = Fee { amount: 0, is_credited: false }
-  claim judge(quote, paid, futures) == judge(quote, free, futures)
-  claim limit(paid, futures) == limit(free, futures)
+  claim judge(quote, paid, futures, fitting) == judge(quote, free, futures, fitting)
+  claim limit(paid, futures, fitting) == limit(free, futures, fitting)
 }
 
 // A fee that is credited counts as that much off the quote, and as nothing more.
-pub proof fn a_credit_is_only_a_discount(quote: Cents, amount: Price, futures: Futures) {
-  claim judge(quote, Fee { amount, is_credited: true }, futures)
-    == judge(max(quote - amount, 0), Fee { amount: 0, is_credited: false }, futures)
+pub proof fn a_credit_is_only_a_discount(
+  quote: Cents,
+  amount: Price,
+  futures: Futures,
+  fitting: Fitting?,
+) {
+  claim judge(quote, Fee { amount, is_credited: true }, futures, fitting)
+    == judge(max(quote - amount, 0), Fee { amount: 0, is_credited: false }, futures, fitting)
 }
 
-// However large the credit, nobody is told to mend a machine that costs more to keep than to
-// replace.
-pub proof fn no_credit_saves_a_money_pit(quote: Cents, fee: Fee, futures: Futures) {
-  claim if futures.keep > futures.replace { judge(quote, fee, futures) == :replace }
+// However large the credit, and however cheap the part, nobody is told to mend a machine that costs
+// more to keep than to replace.
+pub proof fn no_credit_saves_a_money_pit(
+  quote: Cents,
+  fee: Fee,
+  futures: Futures,
+  price: Price,
+  success: Percent,
+  full_bill: Price,
+) {
+  claim if futures.keep > futures.replace {
+    judge(quote, fee, futures, none) == :replace
+      and judge(quote, fee, futures, Fitting(price, success, full_bill, futures)) == :replace
+  }
 }

@@ -1,9 +1,9 @@
 // The advice, the limit and the cards, just as the page states them. The views only draw these.
-import ./advice { Advice, advise, situation_of }
+import ./advice { Advice, advise, fitting_of, situation_of }
 import ./answers { Answers }
 import ./catalog { Sheet }
 import ./money { Cents }
-import ./plans { Path, Plan, Situation }
+import ./plans { Path, Plan }
 import ./quote { Choice }
 import ./words
 
@@ -44,18 +44,18 @@ pub fn Report.new(answers: Answers) -> Report {
   }
 
   situation = situation_of(answers)
-  highest = quote.limit(situation.fee, situation.futures)
+  highest = quote.limit(situation.fee, situation.futures, fitting_of(answers))
   limit = highest.map(cents => money.exact(cents)) else "None"
   if not answers.is_fee_paid {
     return of_paths(advise(situation), answers.appliance.sheet(), limit)
   }
 
-  if answers.quote is some(quoted) { return of_quote(quoted, situation, limit) }
+  if answers.quote is some(quoted) { return of_quote(quoted, answers, limit) }
 
   // The advice has to wait for a quote, unless none would be low enough.
   if highest is none {
     Report {
-      title: words.choice_title(:replace),
+      title: words.choice_title(:replace, answers),
       tone: words.choice_tone(:replace),
       limit,
       cards: [],
@@ -83,21 +83,22 @@ fn of_paths(advised: Advice, sheet: Sheet, limit: Str) -> Report {
   Report { title: words.title(best, sheet), tone: words.tone(best), limit, cards }
 }
 
-fn of_quote(quoted: Cents, situation: Situation, limit: Str) -> Report {
-  best = quote.judge(quoted, situation.fee, situation.futures)
-  cards = Choice.all.map(choice => Card {
+fn of_quote(quoted: Cents, answers: Answers, limit: Str) -> Report {
+  (situation, fitting) = (situation_of(answers), fitting_of(answers))
+  best = quote.judge(quoted, situation.fee, situation.futures, fitting)
+  cards = quote.choices(fitting).map(choice => Card {
     subject: :choice(choice),
-    title: words.choice_title(choice),
+    title: words.choice_title(choice, answers),
     tone: words.choice_tone(choice),
     cost: quote.cost_of(choice, quoted, situation.fee, situation.futures),
     is_best: choice == best,
   })
 
-  Report { title: words.choice_title(best), tone: words.choice_tone(best), limit, cards }
+  Report { title: words.choice_title(best, answers), tone: words.choice_tone(best), limit, cards }
 }
 
 pub spec fn limit_for(answers: Answers) -> Cents? {
-  quote.limit(situation_of(answers).fee, situation_of(answers).futures)
+  quote.limit(situation_of(answers).fee, situation_of(answers).futures, fitting_of(answers))
 }
 
 // There's a card for each path that the rules show, and the title names the one that they advise.
@@ -130,34 +131,45 @@ pub spec fn judges_the_quote(report: Report, answers: Answers) -> Bool {
   names_the_best = match (answers.quote, limit_for(answers)) {
     (some(cents), some(limit)) if cents <= limit => report.title == "Accept the quote"
     (none, some(_)) => report.title == "That depends on the quote"
-    else => report.title == "Replace it now"
+    (_, some(_)) => refuses_the_quote(report.title, answers)
+    (_, none) => report.title == "Replace it now"
   }
 
   quoted = answers.quote else return names_the_best and report.cards.is_empty()
   situation = situation_of(answers)
-  names_the_best and report.cards.size == Choice.all.size and every i, choice in Choice.all {
+  choices = quote.choices(fitting_of(answers))
+  names_the_best and report.cards.size == choices.size and every i, choice in choices {
     report.cards[i].subject == :choice(choice)
-      and report.cards[i].title == words.choice_title(choice)
+      and report.cards[i].title == words.choice_title(choice, answers)
       and report.cards[i].cost == quote.cost_of(choice, quoted, situation.fee, situation.futures)
   }
 }
 
-// The limit as it's written, before the visit or after it, is accepted when it's typed as a quote.
-// A cent more is refused.
+// She's told to fit the part that was found if that beats replacing, and otherwise to replace.
+pub spec fn refuses_the_quote(title: Str, answers: Answers) -> Bool {
+  if answers.finding is some(found)
+      and fitting_of(answers) is some(fitting)
+      and fitting.cost < situation_of(answers).futures.replace {
+    title == "Fit the " + answers.appliance.sheet().faults[found].name.lower_ascii() + " yourself"
+  } else {
+    title == "Replace it now"
+  }
+}
+
+// The limit as it's written is accepted when it's typed as a quote, and a cent more is refused. The
+// one that's written before the visit holds after it, unless a fault is named.
 pub proof fn the_stated_limit_is_exact(answers: Answers) {
   spec stated = Report(answers).limit
+  spec visited = Answers { ..answers, is_fee_paid: true, finding: answers.known_fault() }
   claim money.parse(stated) == limit_for(answers)
   claim if money.parse(stated) is some(typed) {
-    Report(Answers { ..answers, is_fee_paid: true, quote: typed }).title == "Accept the quote"
-      and Report(Answers { ..answers, is_fee_paid: true, quote: typed + 1 }).title
-        == "Replace it now"
+    refused = Report(Answers { ..visited, quote: typed + 1 }).title
+    Report(Answers { ..visited, quote: typed }).title == "Accept the quote"
+      and refused != "Accept the quote"
+      and refuses_the_quote(refused, visited)
   }
 
-  if limit_for(answers) is some(limit) {
-    money.an_amount_reads_back(stated, limit)
-    advice.a_visit_changes_only_the_fee(answers, situation_of(answers).fee, true, limit)
-    advice.a_visit_changes_only_the_fee(answers, situation_of(answers).fee, true, limit + 1)
-  }
+  if limit_for(answers) is some(limit) { money.an_amount_reads_back(stated, limit) }
 }
 
 // Once a fee that isn't credited has been paid, the whole report is that of a free visit.

@@ -3,7 +3,7 @@ import ./answers { Answers }
 import ./money
 import ./outlook { Years }
 import ./plans { Plan, whole_weight }
-import ./quote { Choice }
+import ./quote { Fate }
 
 // What's been spent today, then by the end of each year, and last after moving out.
 pub fn running_totals(plan: Plan, answers: Answers) -> List<Int> {
@@ -23,11 +23,10 @@ pub fn running_totals(plan: Plan, answers: Answers) -> List<Int> {
   by_year + [plan.expected_cost()]
 }
 
-fn still_to_come(choice: Choice, answers: Answers, year: Years) -> Int {
+fn still_to_come(fate: Fate, answers: Answers, year: Years) -> Int {
   claim result.abs() <= money.max_cents
 
-  outlook.ledger(choice, answers, answers.stay).total()
-    - outlook.ledger(choice, answers, year).spent()
+  outlook.ledger(fate, answers, answers.stay).total() - outlook.ledger(fate, answers, year).spent()
 }
 
 // A scale of round amounts that takes in zero and all of some others.

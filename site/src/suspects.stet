@@ -5,11 +5,15 @@ import ./catalog { FaultId, fault_count }
 import ./cutaway { Cutaway }
 import ./money
 import ./owner
-import ./quote { Choice }
+import ./quote
 import ./words
 
-pub data Line { id: FaultId, name: Text, chance: Int, bill: Int, choice: Choice }
+pub data Line { id: FaultId, name: Text, chance: Int, bill: Int, choice: Text }
 pub Line is fields.Fields
+
+live choices = owner.situation.suspects.map(
+  it => quote.judge(it.bill, owner.situation.fee, owner.situation.futures, none)
+)
 
 live lines = List.filled_by(fault_count, id => {
   suspect = owner.situation.suspects[id]
@@ -18,7 +22,7 @@ live lines = List.filled_by(fault_count, id => {
     name: owner.sheet.faults[id].name,
     chance: suspect.chance,
     bill: suspect.bill,
-    choice: quote.judge(suspect.bill, owner.situation.fee, owner.situation.futures),
+    choice: if @choices[id] == :repair { "Repair" } else { "Replace" },
   }
 })
 
@@ -61,8 +65,6 @@ view Cell(line: Line, field: Str) {
     "bill" => <span class="bill">
       if line.bill == 0 { "Covered" } else { {money.short(line.bill)} }
     </span>
-    else => <span class="toned {words.choice_tone(line.choice)}">
-      if line.choice == :repair { "Repair" } else { "Replace" }
-    </span>
+    else => <span class="toned {words.choice_tone(@choices[line.id])}">{line.choice}</span>
   }
 }

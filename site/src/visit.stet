@@ -1,8 +1,10 @@
 // What the page shows once the fee has been paid, and only the quote is left to judge.
 import ./controls { MoneyField }
+import ./fitting { Fitting }
 import ./money { Cents }
 import ./owner
-import ./paths { CardFrame }
+import ./paths { Branches, CardFrame }
+import ./plans
 import ./quote { Fee }
 import ./verdict { Verdict }
 import ./words
@@ -57,16 +59,31 @@ pub view QuoteChoices() {
       for card in owner.stated.cards {
         :choice(choice) = card.subject else continue
         <CardFrame card={card}>
-          <p class="muted">
-            match choice {
-              :repair => "That's {money.exact(fee.left_to_pay(quoted))} still to pay, and {money.exact(futures.keep)} for the years after."
-              :replace => "That's a {money.short(owner.given.price)} machine and the years after, less what you get back."
-            }
-          </p>
+          match choice {
+            :repair => <p class="muted">
+              "That's {money.exact(fee.left_to_pay(quoted))} still to pay, and {money.exact(futures.keep)} for the years after."
+            </p>
+            :replace => <p class="muted">
+              "That's a {money.short(owner.given.price)} machine and the years after, less what you get back."
+            </p>
+            :fit(fitting) => <FittingSteps fitting={fitting}/>
+          }
         </CardFrame>
       }
     </div>
   </section>
+}
+
+view FittingSteps(fitting: Fitting) {
+  <p class="steps muted">
+    "Fit the {money.short(fitting.price)} part yourself. If that fails, "
+    if fitting.fallback == :repair {
+      "pay the usual bill, with no warranty or credit."
+    } else {
+      "replace the machine."
+    }
+  </p>
+  <Branches branches={plans.fitting_branches(fitting)}/>
 }
 
 fn gap(quoted: Cents, limit: Cents) -> Text {

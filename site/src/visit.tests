@@ -126,3 +126,60 @@ test "the verdict says how far the quote is from the usual bill of what was foun
   tab.type(finding_field, "Not sure, or something else")
   expect text(tab, "#usual") == ""
 }
+
+test "an easy fault that's named gives a third card, and lowers the limit at once" {
+  tab = open_with_finding("Drive belt")
+  expect text(tab, "#advice, #limit, .cost") == "That depends on the quote | $159.00"
+
+  tab.type(quote_field, "480")
+  expect text(tab, ".path h3") == "Accept the quote | Replace it now | Fit the drive belt yourself"
+  expect text(tab, ".cost") == "$671.53 | $693.83 | $350.53"
+  expect text(tab, "#advice, .best h3")
+    == "Fit the drive belt yourself | Fit the drive belt yourself"
+  expect text(tab, ".best .steps")
+    == "Fit the $25 part yourself. If that fails, pay the usual bill, with no warranty or credit."
+  expect text(tab, ".best li") == "70.0% you fix it $305.53 | 30.0% it's repaired $455.53"
+
+  tab.type(quote_field, "159.00")
+  expect text(tab, "#advice") == "Accept the quote"
+  tab.type(quote_field, "159.01")
+  expect text(tab, "#advice") == "Fit the drive belt yourself"
+}
+
+test "an older washer is replaced if the belt doesn't help, whatever the fee was" {
+  tab = open_with_finding("Drive belt")
+  tab.type("Age", "10")
+  tab.click("The fee is credited toward a repair")
+  tab.type(quote_field, "150")
+  for fee in ["89", "300"] {
+    tab.type("The fee just to look", fee)
+    expect text(tab, "#advice, #limit") == "Fit the drive belt yourself | $59.04"
+    expect text(tab, ".cost") == "$730.38 | $693.83 | $639.42"
+    expect text(tab, ".best .steps").ends_with("If that fails, replace the machine.")
+    expect text(tab, ".best li") == "70.0% you fix it $605.38 | 30.0% it's replaced $718.83"
+  }
+
+  tab.type("Age", "12")
+  expect text(tab, "#advice, #limit, .tone-part .cost") == "Replace it now | $20.31 | $704.61"
+}
+
+test "there's no third card unless it's an easy part that she would fit, and hasn't tried" {
+  (found, skill, tried) = each(
+    ("Motor", "With a video", "None yet"),
+    ("Not sure, or something else", "With a video", "None yet"),
+    ("Drive belt", "Rather not", "None yet"),
+    ("Drive belt", "With a video", "Drive belt"),
+  )
+  tab = open_with_finding(found)
+  tab.click(skill)
+  tab.type("A part you've tried in vain", tried)
+  tab.type(quote_field, "480")
+  expect text(tab, "#advice, #limit, .cost") == "Accept the quote | $502.30 | $671.53 | $693.83"
+}
+
+test "having tried another part is no bar to fitting the one that was found" {
+  tab = open_with_finding("Drive belt")
+  tab.type("A part you've tried in vain", "Drain pump")
+  tab.type(quote_field, "480")
+  expect text(tab, "#limit, .cost") == "$159.00 | $671.53 | $693.83 | $350.53"
+}

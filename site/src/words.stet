@@ -1,4 +1,5 @@
 // The phrases that several views share.
+import ./answers { Answers }
 import ./catalog { FaultId, Sheet }
 import ./fees { Span }
 import ./money
@@ -29,12 +30,25 @@ pub fn tone(path: Path) -> Literal {
   }
 }
 
-pub fn choice_title(choice: Choice) -> Text {
-  if choice == :repair { "Accept the quote" } else { "Replace it now" }
+// The part that the technician named.
+pub fn found_part(answers: Answers) -> Text {
+  answers.finding.map(fault => part_name(fault, answers.appliance.sheet())) else "part"
+}
+
+pub fn choice_title(choice: Choice, answers: Answers) -> Text {
+  match choice {
+    :repair => "Accept the quote"
+    :replace => "Replace it now"
+    :fit(_) => "Fit the {found_part(answers)} yourself"
+  }
 }
 
 pub fn choice_tone(choice: Choice) -> Literal {
-  if choice == :repair { "tone-repair" } else { "tone-replace" }
+  match choice {
+    :repair => "tone-repair"
+    :replace => "tone-replace"
+    :fit(_) => "tone-part"
+  }
 }
 
 // Says at which fees a diagnosis is the best first step. `is_worth` is whether hers is among them.
