@@ -1,6 +1,6 @@
 // Which path is the best bet, before anyone has been paid to look.
 import ./answers { Answers, Warranty }
-import ./catalog { Fault, fault_count }
+import ./catalog { Fault, FaultId, fault_count }
 import ./fitting { Fitting }
 import ./money { Cents, Price }
 import ./odds
@@ -124,7 +124,7 @@ pub fn situation_of(answers: Answers) -> Situation {
       full_bill: bill(faults[id], :expired),
       // Only one part is tried on a guess, so none is offered after the first has failed.
       part: if answers.tried is none { own_part(faults[id], answers) } else { none },
-      named_part: if answers.tried != id { own_part(faults[id], answers) } else { none },
+      named_part: named_part(faults[id], id, answers),
     }),
     success: answers.skill.success,
     fee: Fee { amount: answers.fee, is_credited: answers.is_fee_credited },
@@ -138,7 +138,8 @@ pub fn fitting_of(answers: Answers) -> Fitting? {
   situation.fitting(situation.suspects[try answers.known_fault()])
 }
 
-// She's charged the sheet's prices, less what a warranty covers while she has tried no part.
+// She's charged the sheet's prices, less what a warranty covers while she has tried no part. A
+// price that she has typed counts only for fitting the part that was found.
 pub spec fn is_priced_from(suspect: Suspect, id: Int, answers: Answers) -> Bool {
   fault = answers.appliance.sheet().faults.get(id) else return false
   (part, labor) = (fault.part * 100, fault.labor * 100)
@@ -146,12 +147,14 @@ pub spec fn is_priced_from(suspect: Suspect, id: Int, answers: Answers) -> Bool 
   covered_part = if is_untouched and answers.warranty != :expired { part } else { 0 }
   covered_labor = if is_untouched and answers.warranty == :full { labor } else { 0 }
   could_fit = fault.is_easy and answers.skill != :unwilling
+  is_found = answers.is_fee_paid and answers.finding == id
+  real_price = if is_found and answers.part_price is some(typed) { typed } else { part }
 
   suspect.full_bill == part + labor
     and suspect.bill == part + labor - covered_part - covered_labor
     and (if could_fit and is_untouched { suspect.part == part } else { suspect.part is none })
     and if could_fit and answers.tried != id {
-      suspect.named_part == part
+      suspect.named_part == real_price
     } else {
       suspect.named_part is none
     }
@@ -160,6 +163,12 @@ pub spec fn is_priced_from(suspect: Suspect, id: Int, answers: Answers) -> Bool 
 // The table's price of a part, if it's one that the owner would fit herself.
 fn own_part(fault: Fault, answers: Answers) -> Price? {
   if fault.is_easy and answers.skill != :unwilling { fault.part * 100 } else { none }
+}
+
+fn named_part(fault: Fault, id: FaultId, answers: Answers) -> Price? {
+  listed = try own_part(fault, answers)
+  if answers.tried == id { return none }
+  if answers.known_fault() == id { answers.part_price else listed } else { listed }
 }
 
 fn bill(fault: Fault, warranty: Warranty) -> Price {

@@ -59,6 +59,8 @@ pub data Answers {
   quote: Cents? = none,
   // The fault that the technician named.
   finding: FaultId? = none,
+  // What that fault's part really costs, if she has said.
+  part_price: Price? = none,
 }
 
 pub fn Answers.new(appliance: Appliance) -> Answers {
@@ -73,4 +75,12 @@ pub fn Answers.valid_warranty(self) -> Warranty {
 // A finding is kept while "Nobody has looked yet" is chosen, but doesn't count.
 pub fn Answers.known_fault(self) -> FaultId? {
   if @is_fee_paid { @finding } else { none }
+}
+
+// A price that was typed for one part mustn't be taken for another's.
+pub fn Answers.set_finding(edit self, finding: FaultId?) {
+  claim self == Answers { ..old self, finding, part_price: @part_price }
+  claim if finding == old @finding { @part_price == old @part_price } else { @part_price is none }
+
+  if finding != @finding { (@finding, @part_price) = (finding, none) }
 }

@@ -16,6 +16,15 @@ test "the answers outlast a reload, and another tab follows them" {
   expect text(tab, "#limit") == "$924.16" and text(other, "#limit") == "$924.16"
 }
 
+test "answers that were saved before there were findings still open" {
+  tab = open_tab("/")
+  older = `{"open":{"appliance":"washer","price":70000,"tried":0,"is_fee_paid":true,"quote":48000}}`
+  tab.store(:local, "notebook", older)
+  tab.reload()
+  expect tab.value("What did the technician find?") == ""
+  expect text(tab, "#advice, #limit, .cost") == "Accept the quote | $502.30 | $671.53 | $693.83"
+}
+
 test "saved answers that can't be read give a fresh page" {
   tab = open_worked_example()
   tab.store(:local, "notebook", each("\{", `{"open":{"appliance":"washer","price":1,"stay":0}}`))

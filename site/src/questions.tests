@@ -3,6 +3,7 @@ import test_tabs { BrowserTab, css, open_tab }
 import ./answers { Answers }
 import ./catalog
 import ./notebook { Notebook }
+import ./steps { open_with_finding, part_field }
 
 with test_tabs
 
@@ -51,6 +52,7 @@ const fridge = Answers {
   is_fee_paid: true,
   quote: 310_00,
   finding: 0,
+  part_price: 41_50,
 }
 
 test "the controls show what another tab has answered, whatever was left in their fields" {
@@ -59,6 +61,13 @@ test "the controls show what another tab has answered, whatever was left in thei
   typed = each("45", "oops", "")
   for field in money_fields { tab.type(field, typed) }
   expect_to_show(tab, Answers { ..fridge, appliance: each(:washer, :fridge) })
+}
+
+test "the part's price follows another tab, whatever was left in its field" {
+  tab = open_with_finding("Drain pump")
+  tab.type(part_field, each("45", "oops"))
+  expect_to_show(tab, Answers { ..fridge, appliance: :washer })
+  expect tab.value(part_field) == "41.50"
 }
 
 test "a saved part that isn't an easy one is shown, and can be taken back" {

@@ -22,6 +22,7 @@ pub fn open_worked_example() -> BrowserTab {
 }
 
 pub const finding_field = "What did the technician find?"
+pub const part_field = "The part, if you buy it yourself"
 pub const quote_field = "The quote, after any warranty"
 
 // The fresh washer, after the visit. Its stay costs $280.53 if it's mended and $693.83 if it's

@@ -12,6 +12,8 @@ import ./words
 pub view QuoteVerdict() {
   <Verdict>
     <Finding/>
+    // The key clears a half-typed price when another part takes its place.
+    <PartPrice key={owner.given.finding}/>
     <MoneyField
       label="The quote, after any warranty"
       amount={owner.given.quote}
@@ -30,11 +32,22 @@ pub view QuoteVerdict() {
 view Finding() {
   <label class="finding">
     "What did the technician find?"
-    <select value={owner.given.finding} on.change={owner.answer(it => it.finding = value)}>
+    <select value={owner.given.finding} on.change={owner.answer(it => it.set_finding(value))}>
       <option value="">"Not sure, or something else"</option>
       for id, fault in owner.sheet.faults key id { <option value="{id}">{fault.name}</option> }
     </select>
   </label>
+}
+
+view PartPrice() {
+  fitting = owner.fitting else return
+
+  <MoneyField
+    label="The part, if you buy it yourself"
+    amount={fitting.price}
+    most={money.max_price}
+    on.enter={if value is some(price) { owner.answer(it => it.part_price = price) }}
+  />
 }
 
 view UsualBill() {

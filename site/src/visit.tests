@@ -1,5 +1,7 @@
 import test_tabs { BrowserTab, open_tab }
-import ./steps { finding_field, open_with_finding, open_worked_example, quote_field, text }
+import ./steps {
+  finding_field, open_with_finding, open_worked_example, part_field, quote_field, text,
+}
 
 with test_tabs
 
@@ -182,4 +184,39 @@ test "having tried another part is no bar to fitting the one that was found" {
   tab.type("A part you've tried in vain", "Drain pump")
   tab.type(quote_field, "480")
   expect text(tab, "#limit, .cost") == "$159.00 | $671.53 | $693.83 | $350.53"
+}
+
+test "the part's real price sets the cost of fitting, until the finding changes" {
+  tab = open_with_finding("Drive belt")
+  expect tab.value(part_field) == "25"
+  tab.type(quote_field, "600")
+  for (price, stated) in [
+    ("60", "Fit the drive belt yourself | $194.00 | $385.53"),
+    ("368.29", "Fit the drive belt yourself | $502.29 | $693.82"),
+    ("368.30", "Replace it now | $502.30 | $693.83"),
+  ] {
+    tab.type(part_field, price)
+    expect text(tab, "#advice, #limit, .tone-part .cost") == stated
+  }
+
+  tab.type(finding_field, "Drain pump")
+  expect tab.value(part_field) == "55"
+  expect text(tab, "#limit, .tone-part .cost") == "$199.50 | $391.03"
+  tab.type(finding_field, "Drive belt")
+  expect tab.value(part_field) == "25"
+}
+
+test "a part's price that can't be read isn't used, and goes with its finding" {
+  tab = open_with_finding("Drive belt")
+  tab.type(part_field, "60")
+  tab.reload()
+  tab.type(part_field, each("6o", "", "100,000"))
+  expect text(tab, "#limit") == "$194.00"
+  expect text(tab, ".money small")
+    == "Type an amount such as 89.50, up to $99,999.99. Still using $60."
+
+  tab.type(finding_field, "Door lock")
+  expect tab.value(part_field) == "45" and text(tab, ".money small") == ""
+  tab.type(finding_field, "Motor")
+  expect not tab.is_visible(part_field)
 }
