@@ -1,10 +1,12 @@
 // The sum behind the limit, so that it can be checked by hand.
 import fields
 import extra/data_table { column }
+import ./fitting { Fitting }
 import ./lifespan { Lifespan }
 import ./money
 import ./outlook
 import ./owner
+import ./quote
 import ./words
 
 pub data Entry { item: Text, keep: Text, replace: Text }
@@ -16,6 +18,8 @@ fn entry(item: Str, keep: Int, replace: Int) -> Entry {
 
 live keeping = outlook.ledger(:repair, owner.given, owner.given.stay)
 live replacing = outlook.ledger(:replace, owner.given, owner.given.stay)
+
+live rival = quote.rival(owner.situation.futures, owner.fitting)
 
 live entries: List<Entry> = [
   entry("New machines", @keeping.machines, @replacing.machines),
@@ -35,7 +39,7 @@ pub view Working() {
   <section>
     <h2>"Where the limit comes from"</h2>
     <div class="panel working">
-      <div class="stack"><Assumptions/><Conclusion/></div>
+      <div class="stack"><Assumptions/><Rival/><Conclusion/></div>
       <data_table.Table
         table={@table}
         label="Costs apart from the repair"
@@ -63,12 +67,38 @@ view Assumptions() {
   </p>
 }
 
+// The reply that a quote has to beat.
+view Rival() {
+  part = words.found_part(owner.given)
+
+  <p id="rival">
+    if owner.limit is none {
+      <strong>"Replacing beats any quote."</strong>
+    } else if @rival is :fit(fitting) {
+      <strong>"Fitting the {part} yourself sets the limit."</strong>
+      " It costs {money.exact(fitting.cost)}, which is less than replacing. {fitting_sum(fitting)}"
+    } else {
+      <strong>"Replacing sets the limit."</strong>
+      if owner.fitting is some(fitting) {
+        " Fitting the {part} yourself is no cheaper, at {money.exact(fitting.cost)}."
+      }
+    }
+  </p>
+}
+
+fn fitting_sum(fitting: Fitting) -> Text {
+  risk = money.exact(fitting.cost - fitting.cost_if_cured)
+  loss = money.exact(fitting.cost_if_not - fitting.cost_if_cured)
+  "That's {money.exact(fitting.price)} for the part, {money.exact(@keeping.total())} for the years after, "
+    + "and {risk} for a {100 - fitting.success}% risk of paying {loss} more."
+}
+
 view Conclusion() {
-  saving = @replacing.total() - @keeping.total()
+  saving = quote.repair_worth(owner.situation.futures, owner.fitting)
 
   <p id="saving">
     if owner.limit is some(limit) {
-      "So keeping it saves "
+      if @rival == :replace { "So keeping it saves " } else { "So not having to fit it saves " }
       <strong>{money.exact(saving)}</strong>
       ", which is what a repair is worth."
       if owner.given.is_fee_credited {

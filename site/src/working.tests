@@ -1,5 +1,5 @@
 import test_tabs { css }
-import ./steps { open_worked_example, text }
+import ./steps { open_with_finding, open_worked_example, text }
 
 with test_tabs
 
@@ -10,6 +10,7 @@ test "the working adds up to the limit" {
   expect text(tab, "#life").contains("about 7.0 more years, or anywhere from 3.5 to 10.5.")
   expect text(tab, "#life").ends_with("A new one lasts about 12 years, or from 6.0 to 18.0.")
   expect text(tab, "#power") == "It runs on $81.84 a year, and a new one on $66."
+  expect text(tab, "#rival") == "Replacing sets the limit."
   expect text(tab, "#saving")
     == "So keeping it saves $404.16, which is what a repair is worth. The $89 credit makes that a quote of $493.16."
 
@@ -24,4 +25,29 @@ test "the working says why there's no limit" {
 
   // Its last year is worth $60, and wastes $66 of electricity.
   expect text(tab, "#saving") == "So keeping it costs $6.00 more, before any repair."
+  expect text(tab, "#rival") == "Replacing beats any quote."
+}
+
+test "the working adds up to a limit that fitting sets" {
+  tab = open_with_finding("Drive belt")
+  expect text(tab, "#rival")
+    == "Fitting the drive belt yourself sets the limit. It costs $350.53, which is less than replacing. "
+      + "That's $25.00 for the part, $280.53 for the years after, and $45.00 for a 30% risk of paying $150.00 more."
+  expect text(tab, "#saving")
+    == "So not having to fit it saves $70.00, which is what a repair is worth. The $89 credit makes that a quote of $159.00."
+
+  // The risk is $34.035, and the loss is now that of replacing.
+  tab.type("Age", "10")
+  tab.click("The fee is credited toward a repair")
+  expect text(tab, "#rival")
+    .ends_with("$580.38 for the years after, and $34.04 for a 30% risk of paying $113.45 more.")
+  expect text(tab, "#saving strong, #limit") == "$59.04 | $59.04"
+}
+
+test "the working says when replacing sets the limit although she could fit the part" {
+  tab = open_with_finding("Drive belt")
+  tab.type("Age", "12")
+  expect text(tab, "#rival")
+    == "Replacing sets the limit. Fitting the drive belt yourself is no cheaper, at $704.61."
+  expect text(tab, "#saving").starts_with("So keeping it saves $20.31,")
 }
