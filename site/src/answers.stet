@@ -84,3 +84,8 @@ pub fn Answers.set_finding(edit self, finding: FaultId?) {
 
   if finding != @finding { (@finding, @part_price) = (finding, none) }
 }
+
+// She has fitted the part that was found, and it didn't help. The quote and its credit have lapsed.
+pub fn Answers.after_failed_fitting(self) -> Answers {
+  Answers { ..self, tried: @finding, quote: none, is_fee_credited: false }
+}

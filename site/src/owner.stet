@@ -7,6 +7,7 @@ import ./catalog { Appliance }
 import ./notebook { Notebook }
 import ./quote
 import ./report { Report }
+import ./words
 
 live notebook = storage.slot("notebook", Notebook {}, on.outside_change: @edition += 1)
 
@@ -28,19 +29,35 @@ pub fn turn_to(appliance: Appliance) {
   @edition += 1
 }
 
-// An Undo can be undone in its turn, if it replaced answers that were given meanwhile.
 pub action start_over() {
   overlap if running
 
-  fresh = Answers(@given.appliance)
-  var next = copy fresh, notice = "The {fresh.appliance.noun}'s answers were cleared."
+  await change_with_undo(
+    Answers(@given.appliance),
+    "The {@given.appliance.noun}'s answers were cleared.",
+  )
+}
+
+pub action give_up_fitting() {
+  overlap if running
+
+  part = words.found_part(@given)
+  await change_with_undo(
+    @given.after_failed_fitting(),
+    "The {part} now counts as tried. The quote and its credit were cleared.",
+  )
+}
+
+// An Undo can be undone in its turn, if it replaced answers that were given meanwhile.
+fn change_with_undo(changed: Answers, first_notice: Text) {
+  var next = copy changed, notice = copy first_notice
   loop {
     replaced = swap_in(next)
-    if replaced == fresh or replaced == next { return }
+    if replaced == changed or replaced == next { return }
     if not await toasts.show_with_button(notice, "Undo") { return }
 
     next = replaced
-    notice = "The {fresh.appliance.noun}'s earlier answers replaced the newer ones."
+    notice = "The {changed.appliance.noun}'s earlier answers replaced the newer ones."
   }
 }
 

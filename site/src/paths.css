@@ -18,6 +18,7 @@
 h3 { color: var(--tone); font-size: 1.15rem; }
 .cost { font: 700 1.9rem/1 var(--font-heading); font-variant-numeric: lining-nums; }
 .steps { min-height: 2lh; color: var(--muted-foreground); }
+.voids { font-weight: 600; }
 
 .bar { display: flex; gap: 2px; height: 0.6rem; overflow: hidden; border-radius: 1rem; }
 .bar span { background: var(--tone); transition: flex-grow 0.45s ease-out; }

@@ -40,6 +40,7 @@ pub view CardFrame(card: Card, children: view()) {
 view PlanCard(card: Card, plan: Plan) {
   <CardFrame card={card}>
     <p class="steps">{steps(plan.path)}</p>
+    if plan.path is :try_part(_, _, _) { <WarrantyWarning/> }
     <Branches branches={plan.branches()}/>
     if plan.path is :try_part(fault, _, _) {
       <button class="small" on.click={owner.answer(it => it.tried = fault)}>
@@ -47,6 +48,12 @@ view PlanCard(card: Card, plan: Plan) {
       </button>
     }
   </CardFrame>
+}
+
+pub view WarrantyWarning() {
+  if owner.given.valid_warranty() != :expired {
+    <p class="voids">"Fitting it yourself voids the warranty."</p>
+  }
 }
 
 pub view Branches(branches: List<Branch>) {

@@ -3,7 +3,7 @@ import ./controls { MoneyField }
 import ./fitting { Fitting }
 import ./money { Cents }
 import ./owner
-import ./paths { Branches, CardFrame }
+import ./paths { Branches, CardFrame, WarrantyWarning }
 import ./plans
 import ./quote { Fee }
 import ./verdict { Verdict }
@@ -96,7 +96,11 @@ view FittingSteps(fitting: Fitting) {
       "replace the machine."
     }
   </p>
+  <WarrantyWarning/>
   <Branches branches={plans.fitting_branches(fitting)}/>
+  <button class="small" on.click={owner.give_up_fitting()}>
+    "I fitted it, and it didn't help"
+  </button>
 }
 
 fn gap(quoted: Cents, limit: Cents) -> Text {

@@ -1,4 +1,4 @@
-import test_tabs { BrowserTab, open_tab }
+import test_tabs { BrowserTab, css, open_tab }
 import ./steps {
   finding_field, open_with_finding, open_worked_example, part_field, quote_field, text,
 }
@@ -219,4 +219,52 @@ test "a part's price that can't be read isn't used, and goes with its finding" {
   expect tab.value(part_field) == "45" and text(tab, ".money small") == ""
   tab.type(finding_field, "Motor")
   expect not tab.is_visible(part_field)
+}
+
+test "a fitting that didn't help clears the quote and the credit, and can be undone" {
+  tab = open_with_finding("Drive belt")
+  tab.type(quote_field, "480")
+  tab.click("I fitted it, and it didn't help")
+  expect tab.value(finding_field) == "2" and tab.value("A part you've tried in vain") == "2"
+  expect tab.value(quote_field) == "" and not tab.is_checked("The fee is credited toward a repair")
+  expect text(tab, "#advice, #limit, .cost") == "That depends on the quote | $413.30"
+  expect tab.is_focused(css("[role=tabpanel]"))
+
+  tab.click("Undo")
+  expect tab.value(quote_field) == "480" and tab.is_checked("The fee is credited toward a repair")
+  expect text(tab, "#limit, .cost") == "$159.00 | $671.53 | $693.83 | $350.53"
+  expect not tab.is_visible("Undo")
+}
+
+test "undoing a failed fitting doesn't lose a quote that another tab has typed since" {
+  tab = open_with_finding("Drive belt")
+  tab.type("A part you've tried in vain", "Drain pump")
+  tab.type(quote_field, "480")
+  tab.click("I fitted it, and it didn't help")
+  open_tab("/").type(quote_field, "200")
+  tab.click("Undo")
+  expect tab.value(quote_field) == "480" and tab.value("A part you've tried in vain") == "0"
+  tab.click("Undo")
+  expect tab.value(quote_field) == "200" and tab.value("A part you've tried in vain") == "2"
+}
+
+test "while a warranty runs, both cards for a part say that fitting voids it" {
+  tab = open_with_finding("Drive belt")
+  tab.type(quote_field, "125")
+  expect text(tab, ".voids") == ""
+  tab.click("Parts only")
+  tab.click("I'm handy")
+  expect text(tab, "#advice, #limit") == "Accept the quote | $129.00"
+  expect text(tab, ".cost") == "$316.53 | $693.83 | $320.53"
+  expect text(tab, "#usual").starts_with("The quote is just the usual bill")
+  expect text(tab, ".path.tone-part .voids") == "Fitting it yourself voids the warranty."
+
+  tab.click("Nobody has looked yet")
+  expect text(tab, ".path.tone-part .voids") == "Fitting it yourself voids the warranty."
+  expect tab.count(css(".voids")) == 1
+
+  // An earlier part has voided it already.
+  tab.click("I've paid for a diagnosis")
+  tab.type("A part you've tried in vain", "Drain pump")
+  expect tab.count(css(".path")) == 3 and text(tab, ".voids") == ""
 }
