@@ -106,7 +106,7 @@ axis keep their guards on indexes and sums.
 - Between replies, a tie goes to the quote, then to replacing, and last to fitting. Between paths, it
   goes to replacing, then to the part, and last to the diagnosis.
 - A credited fee that's larger than the bill isn't refunded.
-- A diagnosis can be the best first step at $89 and not when it's free, since a cheap call favors
+- A diagnosis can be the best first step at $89 and not at $60, since a cheaper call favors
   trying a part first. So the page gives each range of fees that it's worth, and not just the highest.
 - A warranty covers the part or the whole bill, but not the fee.
 - A machine's unused life is credited on moving out: all if it's taken along, half if it's sold, and

@@ -44,7 +44,7 @@ fn cheapest_by_tree(given: Answers) -> F64 {
   faults = given.appliance.sheet().faults
   chances = odds.chances(given).map(chance => F64(chance) / 1000.0)
   futures = outlook.futures(given)
-  var cheapest = call_or_replace(given, chances, given.valid_warranty())
+  var cheapest = call_or_replace(given, chances, given.valid_warranty(), given.tried)
   if given.skill == :unwilling or given.tried is not none { return cheapest }
 
   for id, fault in faults {
@@ -53,14 +53,14 @@ fn cheapest_by_tree(given: Answers) -> F64 {
     var left = copy chances
     left[id] -= cured
     cost =
-      F64(fault.part * 100) + cured * F64(futures.keep) + call_or_replace(given, left, :expired)
+      F64(fault.part * 100) + cured * F64(futures.keep) + call_or_replace(given, left, :expired, id)
     cheapest = min(cheapest, cost)
   }
 
   cheapest
 }
 
-fn call_or_replace(given: Answers, chances: [F64], warranty: Warranty) -> F64 {
+fn call_or_replace(given: Answers, chances: [F64], warranty: Warranty, tried: Int?) -> F64 {
   futures = outlook.futures(given)
   var calling = 0.0, replacing = 0.0
   for id, fault in given.appliance.sheet().faults {
@@ -68,7 +68,15 @@ fn call_or_replace(given: Answers, chances: [F64], warranty: Warranty) -> F64 {
     if warranty == :expired { owed += fault.part * 100 }
     if warranty != :full { owed += fault.labor * 100 }
     paid = if given.is_fee_credited { max(owed, given.fee) } else { owed + given.fee }
-    calling += chances[id] * F64(min(paid + futures.keep, given.fee + futures.replace))
+    var cheapest = min(paid + futures.keep, given.fee + futures.replace)
+    if fault.is_easy and given.skill != :unwilling and tried != id {
+      if_not_cured = min((fault.part + fault.labor) * 100 + futures.keep, futures.replace)
+      failure = if given.skill == :handy { 1 } else { 3 }
+      in_tenths = (10 - failure) * futures.keep + failure * if_not_cured
+      cheapest = min(cheapest, given.fee + fault.part * 100 + (in_tenths + 5).floor_div(10))
+    }
+
+    calling += chances[id] * F64(cheapest)
     replacing += chances[id] * F64(futures.replace)
   }
 

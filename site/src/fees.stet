@@ -1,6 +1,6 @@
 // The fees at which a diagnosis is the best first step.
 //
-// They needn't start at zero. If a warranty covers the part and the fee is credited, a higher fee
+// They needn't be one range. If a warranty covers the part and the fee is credited, a higher fee
 // can leave a diagnosis costing the same, while it adds to the cost of trying a part first.
 import ./advice { advise, is_open, situation_of }
 import ./answers { Answers }
@@ -102,11 +102,16 @@ fn end_of_run(situation: Situation, path: Path, low: Price) -> Price {
 fn next_bend(situation: Situation, low: Price) -> Price {
   claim low <= result and is_straight(situation, low, result)
 
-  saving = situation.futures.replace - situation.futures.keep
-  nearest = situation.suspects.map(
-    it => min(bend_for(it.bill, saving, low), bend_for(it.full_bill, saving, low))
-  )
-  nearest.min() else max_price
+  situation.suspects.map(it => first_bend(situation, it, low)).min() else max_price
+}
+
+// A fault's limit is its own, unless its part is the one that was tried.
+fn first_bend(situation: Situation, suspect: Suspect, low: Price) -> Price {
+  saving = quote.repair_worth(situation.futures, situation.fitting(suspect))
+  if_tried = quote.repair_worth(situation.futures, none)
+  after_a_part =
+    min(bend_for(suspect.full_bill, saving, low), bend_for(suspect.full_bill, if_tried, low))
+  min(bend_for(suspect.bill, saving, low), after_a_part)
 }
 
 fn bend_for(bill: Price, saving: Int, low: Price) -> Price {

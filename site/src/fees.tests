@@ -1,4 +1,5 @@
 import ./answers { Answers }
+import ./catalog
 import ./quote { Futures }
 import ./samples { three_faults }
 
@@ -44,4 +45,21 @@ test "a diagnosis is advised at just the fees that are stated" (drawn: Answers, 
   given = Answers { ..drawn, price: each(drawn.price, 850_00) }
   is_stated = worthwhile(advice.situation_of(given)).any(span => span.low <= fee <= span.high)
   expect (advise(advice.situation_of(Answers { ..given, fee })).best.path == :diagnose) == is_stated
+}
+
+test "the stated fees end where the advice changes, at any age and with any warranty" {
+  given = Answers {
+    ..Answers(each(catalog.Appliance.all)),
+    age: each(2, 9),
+    warranty: each(answers.Warranty.all),
+    skill: each(:beginner, :handy),
+  }
+
+  spans = worthwhile(advice.situation_of(given))
+  edges = spans.flat_map(it => [max(it.low - 1, 0), it.low, it.high, it.high + 1])
+  for fee in edges + List.filled_by(100, i => i * 5_00) {
+    is_stated = spans.any(span => span.low <= fee <= span.high)
+    expect (advise(advice.situation_of(Answers { ..given, fee })).best.path == :diagnose)
+      == is_stated
+  }
 }

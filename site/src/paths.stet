@@ -20,7 +20,7 @@ pub view Paths() {
         " One below zero means that you get back more than you spend."
       }
       if owner.given.tried is some(fault) {
-        " A new {words.part_name(fault, owner.sheet)} didn't help, so no other part is suggested, and any warranty counts as void."
+        " A new {words.part_name(fault, owner.sheet)} didn't help, so no other part is suggested without a diagnosis, and any warranty counts as void."
       }
     </p>
   </section>

@@ -1,4 +1,4 @@
-import test_tabs { css }
+import test_tabs { css, open_tab }
 import ./steps { open_worked_example, reply, text }
 
 with test_tabs
@@ -47,4 +47,18 @@ test "a path's bar is split by the chances of its endings" {
   tab = open_worked_example()
   expect tab.attribute(css(".best .bar .tone-repair"), "style") == "flex-grow: 840;"
   expect tab.attribute(css(".best .bar .tone-replace"), "style") == "flex-grow: 160;"
+}
+
+test "for a handy owner, a diagnosis can end in fitting the part that it names" {
+  tab = open_tab("/")
+  expect text(tab, ".path .cost") == "$693.83 | $577.90 | $565.50"
+  tab.click("I'm handy")
+  expect text(tab, ".path h3") == "Replace it now | Try a new drive belt | Pay for a diagnosis"
+  expect text(tab, ".path .cost") == "$693.83 | $567.32 | $556.00"
+  expect text(tab, "#advice") == "Pay for a diagnosis"
+
+  // The three easy faults are 48% of all, and their parts average $44.58. She fixes nine in ten.
+  expect text(tab, ".best li")
+    == "43.2% you fix it $414.11 | 40.8% it's repaired $617.28 | 16.0% it's replaced $782.83"
+  expect text(tab, ".timeline .legend strong") == "$693.83 | $567.32 | $556.00"
 }

@@ -39,7 +39,23 @@ pub type Weight = Int where 0 <= it <= whole_weight
 // A part may or may not cure a fault.
 pub const max_outcomes = 2 * fault_count
 
-pub data Outcome { ending: Ending, weight: Weight, cost: Total }
+// If she fits the part that a technician names, `cost` is what she expects before she does, and
+// `ending` is what follows if it doesn't help.
+pub data Outcome { ending: Ending, weight: Weight, cost: Total, fitting: Fitting? = none }
+
+// How much of the outcome's weight ends this way.
+pub fn Outcome.weight_of(self, ending: Ending) -> Weight {
+  cured = @weight * (@fitting?.success else 0) / 100
+  (if ending == :fixed_by_owner { cured } else { 0 })
+    + if ending == @ending { @weight - cured } else { 0 }
+}
+
+fn Outcome.cost_if(self, ending: Ending) -> Int {
+  fitting = @fitting else return @cost
+  spent_before = @cost - fitting.cost
+  spent_before + if ending == :fixed_by_owner { fitting.cost_if_cured } else { fitting.cost_if_not }
+}
+
 pub data Plan { path: Path, outcomes: List<Outcome> } where outcomes.size <= max_outcomes
 
 // Plans are compared by this, which is the expected cost before it's divided and rounded.
@@ -64,9 +80,9 @@ pub data Branch { key ending: Ending, chance: Chance, cost: Int }
 pub fn Plan.weight_of(self, ending: Ending) -> Int {
   claim never panics
   claim 0 <= result <= max_outcomes * whole_weight
-  claim every outcome in @outcomes { outcome.ending != ending or outcome.weight <= result }
+  claim every outcome in @outcomes { outcome.weight_of(ending) <= result }
 
-  @outcomes.filter(it => it.ending == ending).sum(it => it.weight)
+  @outcomes.sum(it => it.weight_of(ending))
 }
 
 pub fn Plan.branches(self) -> List<Branch> {
@@ -80,7 +96,7 @@ pub fn Plan.branches(self) -> List<Branch> {
   chances = odds.in_proportion(weights)
   List.filled_by(endings.size, i => {
     ending = endings[i]
-    weighted = @outcomes.filter(it => it.ending == ending).sum(it => it.weight * it.cost)
+    weighted = @outcomes.sum(it => it.weight_of(ending) * it.cost_if(ending))
     Branch { ending, chance: chances[i], cost: divide_rounded(weighted, weights[i]) }
   })
 }
@@ -103,19 +119,36 @@ fn ending_of(fate: Fate) -> Ending {
   if fate == :repair { :repaired } else { :replaced }
 }
 
-// What a call to the technician comes to in all, if the owner then does whichever is cheaper. This
-// and the next three say what a path should cost, and share no code with the plans or with `quote`.
-pub spec fn call_cost(situation: Situation, bill: Int) -> Int {
-  (fee, futures) = (situation.fee, situation.futures)
-  paid_if_repaired = if fee.is_credited { max(fee.amount, bill) } else { fee.amount + bill }
-  min(paid_if_repaired + futures.keep, fee.amount + futures.replace)
+// What it costs to turn a quote down, by replacing or by fitting the part. This and the specs up to
+// `own_fault_saving` say what a path should cost, and share no code with the plans or with `quote`.
+pub spec fn refusal_cost(situation: Situation, suspect: Suspect) -> Int {
+  (keep, replace) = (situation.futures.keep, situation.futures.replace)
+  price = suspect.named_part else return replace
+  if_not_cured = min(suspect.full_bill + keep, replace)
+  afterward = situation.success * keep + (100 - situation.success) * if_not_cured
+  min(replace, price + (afterward + 50).floor_div(100))
 }
 
-// What follows a part that didn't help. There's no warranty by then.
+// What a call to the technician comes to in all, if the owner then does whatever is cheapest.
+pub spec fn call_cost(situation: Situation, suspect: Suspect) -> Int {
+  (fee, bill) = (situation.fee, suspect.bill)
+  paid_if_repaired = if fee.is_credited { max(fee.amount, bill) } else { fee.amount + bill }
+  min(paid_if_repaired + situation.futures.keep, fee.amount + refusal_cost(situation, suspect))
+}
+
+// There's no warranty once a part has been tried.
+pub spec fn uncovered(suspect: Suspect) -> Suspect {
+  Suspect { ..suspect, bill: suspect.full_bill }
+}
+
+// Nor is the same part fitted again.
+pub spec fn unfittable(suspect: Suspect) -> Suspect { Suspect { ..suspect, named_part: none } }
+
+// What follows a part that didn't help.
 pub spec fn fallback_cost(situation: Situation, fallback: Fallback, suspect: Suspect) -> Int {
   match fallback {
     :replace => situation.futures.replace
-    :diagnose => call_cost(situation, suspect.full_bill)
+    :diagnose => call_cost(situation, uncovered(suspect))
   }
 }
 
@@ -124,41 +157,71 @@ pub spec fn path_cost(situation: Situation, path: Path) -> Int {
   suspects = situation.suspects
   match path {
     :replace => whole_weight * situation.futures.replace
-    :diagnose => suspects.sum(it => it.chance * 100 * call_cost(situation, it.bill))
+    :diagnose => suspects.sum(it => it.chance * 100 * call_cost(situation, it))
     :try_part(fault, price, fallback) => suspects.sum(
       it => it.chance * 100 * (price + fallback_cost(situation, fallback, it))
-    ) - saved_by_cure(situation, fault, fallback)
+    ) - own_fault_saving(situation, fault, fallback)
   }
 }
 
-// If it's the right part and is fitted well, the owner keeps the machine and skips the fallback.
-pub spec fn saved_by_cure(situation: Situation, fault: Int, fallback: Fallback) -> Int {
+// If it's the right part and is fitted well, the owner keeps the machine and skips the fallback. If
+// it's fitted badly, she takes the fallback, and isn't offered that part again.
+pub spec fn own_fault_saving(situation: Situation, fault: Int, fallback: Fallback) -> Int {
   suspect = situation.suspects.get(fault) else return 0
-  saved = fallback_cost(situation, fallback, suspect) - situation.futures.keep
-  suspect.chance * situation.success * saved
+  cured = suspect.chance * situation.success
+  not_cured = suspect.chance * 100 - cured
+  suspect.chance * 100 * fallback_cost(situation, fallback, suspect)
+    - cured * situation.futures.keep
+    - not_cured * fallback_cost(situation, fallback, unfittable(suspect))
 }
 
-// A call ends in a repair just when the bill is within the limit that the page states.
-pub spec fn ending_at(situation: Situation, bill: Int) -> Ending {
-  limit = quote.limit(situation.fee, situation.futures, none) else return :replaced
-  if bill <= limit { :repaired } else { :replaced }
+// How much of a call's weight ends this way. The quote is accepted just when the bill is within the
+// limit that the page states for that fault. Otherwise she fits the part, if that beats replacing.
+pub spec fn call_weight(
+  situation: Situation,
+  suspect: Suspect,
+  weight: Int,
+  ending: Ending,
+) -> Int {
+  futures = situation.futures
+  highest = quote.limit(situation.fee, futures, situation.fitting(suspect))
+  is_accepted = highest is some(limit) and suspect.bill <= limit
+  is_fitted = not is_accepted and refusal_cost(situation, suspect) < futures.replace
+  is_repaired = is_accepted or (is_fitted and suspect.full_bill + futures.keep <= futures.replace)
+  cured = if is_fitted { weight * situation.success / 100 } else { 0 }
+  match ending {
+    :fixed_by_owner => cured
+    :repaired => if is_repaired { weight - cured } else { 0 }
+    :replaced => if is_repaired { 0 } else { weight - cured }
+  }
 }
 
-// How much of a fault's weight the part cures.
-pub spec fn cured_weight(situation: Situation, fault: Int) -> Int {
-  suspect = situation.suspects.get(fault) else return 0
-  suspect.chance * situation.success
-}
-
-// How much of some weight ends in a repair, once a part hasn't helped.
-pub spec fn repaired_weight(
+// The same, once a part hasn't helped.
+pub spec fn fallback_weight(
   situation: Situation,
   fallback: Fallback,
   suspect: Suspect,
-  percent: Int,
+  weight: Int,
+  ending: Ending,
 ) -> Int {
-  is_repaired = fallback == :diagnose and ending_at(situation, suspect.full_bill) == :repaired
-  if is_repaired { suspect.chance * percent } else { 0 }
+  match fallback {
+    :replace => if ending == :replaced { weight } else { 0 }
+    :diagnose => call_weight(situation, uncovered(suspect), weight, ending)
+  }
+}
+
+// How much weight an ending gains by the part's being the right one for its own fault.
+pub spec fn own_fault_weight(
+  situation: Situation,
+  fault: Int,
+  fallback: Fallback,
+  ending: Ending,
+) -> Int {
+  suspect = situation.suspects.get(fault) else return 0
+  (weight, cured) = (suspect.chance * 100, suspect.chance * situation.success)
+  (if ending == :fixed_by_owner { cured } else { 0 })
+    + fallback_weight(situation, fallback, unfittable(suspect), weight - cured, ending)
+    - fallback_weight(situation, fallback, suspect, weight, ending)
 }
 
 pub fn replace_now(situation: Situation) -> Plan {
@@ -176,12 +239,15 @@ pub fn diagnose(situation: Situation) -> Plan {
   claim result.path == :diagnose and result.weighted_cost() == path_cost(situation, :diagnose)
   claim result.outcomes.size == situation.suspects.size
   claim every id, suspect in situation.suspects {
-    result.outcomes[id].ending == ending_at(situation, suspect.bill)
-      and result.outcomes[id].weight == suspect.chance * 100
-      and result.outcomes[id].cost == call_cost(situation, suspect.bill)
+    result.outcomes[id].weight == suspect.chance * 100
+      and result.outcomes[id].cost == call_cost(situation, suspect)
+      and every ending: Ending {
+        result.outcomes[id].weight_of(ending)
+          == call_weight(situation, suspect, suspect.chance * 100, ending)
+      }
   }
 
-  outcomes = situation.suspects.map(it => visit(situation, it.bill, it.chance * 100))
+  outcomes = situation.suspects.map(it => visit(situation, it, it.chance * 100))
   Plan { path: :diagnose, outcomes }
 }
 
@@ -190,57 +256,54 @@ pub fn try_part(situation: Situation, fault: Int, price: Price, fallback: Fallba
   claim result.outcomes.sum(it => it.weight) == 100 * situation.suspects.sum(it => it.chance)
   claim result.path == :try_part(fault, price, fallback)
   claim result.weighted_cost() == path_cost(situation, result.path)
-  claim result.weight_of(:fixed_by_owner) == cured_weight(situation, fault)
-
-  // The technician repairs the faults whose full bill is within the limit, unless she's cured one.
-  spec spared = match situation.suspects.get(fault) {
-    some(suspect) => repaired_weight(situation, fallback, suspect, situation.success)
-    none => 0
+  claim every ending: Ending {
+    result.weight_of(ending)
+      == situation.suspects.sum(
+        it => fallback_weight(situation, fallback, it, it.chance * 100, ending)
+      ) + own_fault_weight(situation, fault, fallback, ending)
   }
-
-  claim result.weight_of(:repaired)
-    == situation.suspects.sum(it => repaired_weight(situation, fallback, it, 100)) - spared
 
   // However it ends, she never gets the part's price back.
   claim every outcome in result.outcomes {
     outcome.cost >= price + min(situation.futures.keep, situation.futures.replace)
   }
 
-  var outcomes = List<Outcome>()
-  for id, suspect in situation.suspects {
-    spec done = situation.suspects[..id]
-
-    invariant outcomes.sum(it => it.weight * it.cost)
-      == done.sum(it => it.chance * 100 * (price + fallback_cost(situation, fallback, it)))
-        - if fault < id { saved_by_cure(situation, fault, fallback) } else { 0 }
-    invariant outcomes.filter(it => it.ending == :fixed_by_owner).sum(it => it.weight)
-      == if fault < id { cured_weight(situation, fault) } else { 0 }
-    invariant outcomes.filter(it => it.ending == :repaired).sum(it => it.weight)
-      == done.sum(it => repaired_weight(situation, fallback, it, 100))
-        - if fault < id { spared } else { 0 }
-
-    cured = if id == fault { suspect.chance * situation.success } else { 0 }
-    if cured > 0 {
-      cost = price + situation.futures.keep
-      outcomes.push(Outcome { ending: :fixed_by_owner, weight: cured, cost })
-    }
-
-    weight = suspect.chance * 100 - cured
-    afterward = match fallback {
-      :replace => Outcome { ending: :replaced, weight, cost: situation.futures.replace }
-      :diagnose => visit(situation, suspect.full_bill, weight)
-    }
-
-    outcomes.push(Outcome { ..afterward, cost: price + afterward.cost })
+  var outcomes =
+    situation.suspects.map(it => fall_back(situation, price, fallback, it, it.chance * 100))
+  if situation.suspects.get(fault) is some(own) {
+    // The part may cure its own fault, and isn't fitted again if it doesn't.
+    cured = own.chance * situation.success
+    tried = Suspect { ..own, named_part: none }
+    outcomes[fault] = fall_back(situation, price, fallback, tried, own.chance * 100 - cured)
+    cost = price + situation.futures.keep
+    outcomes.insert(fault, Outcome { ending: :fixed_by_owner, weight: cured, cost })
   }
 
   Plan { path: :try_part(fault, price, fallback), outcomes }
 }
 
+// The owner has spent `price` on a part that didn't help.
+fn fall_back(
+  situation: Situation,
+  price: Price,
+  fallback: Fallback,
+  suspect: Suspect,
+  weight: Weight,
+) -> Outcome {
+  afterward = match fallback {
+    :replace => Outcome { ending: :replaced, weight, cost: situation.futures.replace }
+    :diagnose => visit(situation, Suspect { ..suspect, bill: suspect.full_bill }, weight)
+  }
+
+  Outcome { ..afterward, cost: price + afterward.cost }
+}
+
 // The owner pays the fee, hears the bill, and then does what the page would advise for that quote.
-fn visit(situation: Situation, bill: Price, weight: Weight) -> Outcome {
-  claim result.cost == call_cost(situation, bill) and result.weight == weight
-  claim result.ending == ending_at(situation, bill)
+fn visit(situation: Situation, suspect: Suspect, weight: Weight) -> Outcome {
+  claim result.cost == call_cost(situation, suspect) and result.weight == weight
+  claim every ending: Ending {
+    result.weight_of(ending) == call_weight(situation, suspect, weight, ending)
+  }
 
   // Whatever the technician finds, she loses no more than the fee by having asked.
   claim result.cost <= situation.fee.amount + situation.futures.replace
@@ -249,10 +312,11 @@ fn visit(situation: Situation, bill: Price, weight: Weight) -> Outcome {
   claim result.cost >= situation.fee.amount + min(situation.futures.keep, situation.futures.replace)
 
   (fee, futures) = (situation.fee, situation.futures)
-  choice = quote.judge(bill, fee, futures, none)
-  Outcome {
-    ending: if choice == :repair { :repaired } else { :replaced },
-    weight,
-    cost: fee.amount + quote.cost_of(choice, bill, fee, futures),
+  choice = quote.judge(suspect.bill, fee, futures, situation.fitting(suspect))
+  cost = fee.amount + quote.cost_of(choice, suspect.bill, fee, futures)
+  match choice {
+    :repair => Outcome { ending: :repaired, weight, cost }
+    :replace => Outcome { ending: :replaced, weight, cost }
+    :fit(fitting) => Outcome { ending: ending_of(fitting.fallback), weight, cost, fitting }
   }
 }

@@ -34,3 +34,26 @@ test "a plan repairs at the limit, and not at a cent more" {
   plan = each(diagnose(borderline), try_part(borderline, 0, 40_00, :diagnose))
   expect plan.outcomes.last()?.ending == ending
 }
+
+// Fitting the first fault's part comes to 40 + 500 + 0.2 × 150, which is $570 against $650. The
+// third's comes to 90 + 0.8 × 500 + 0.2 × 900, which is $670 against $900.
+fn two_to_fit() -> Situation {
+  var situation = copy three_faults
+  (situation.suspects[0].named_part, situation.suspects[2].named_part) = (40_00, 90_00)
+  situation
+}
+
+test "a diagnosis leads to fitting the part where that's cheapest, which can end in two ways" {
+  plan = diagnose(two_to_fit())
+  expect plan.outcomes.map(it => it.cost) == [670_00, 900_00, 770_00]
+  expect plan.branches() == [
+    Branch { ending: :fixed_by_owner, chance: 560, cost: 654_29 },  // 40% at $640, and 16% at $690
+    Branch { ending: :repaired, chance: 400, cost: 872_50 },        // 10% at $790, and 30% at $900
+    Branch { ending: :replaced, chance: 40, cost: 1090_00 },
+  ]
+}
+
+test "a diagnosis after a failed part can lead to fitting any part but that one" {
+  // That's 40 + 0.4 × 500 + 0.1 × 750 + 0.3 × 900 + 0.2 × 770.
+  expect try_part(two_to_fit(), 0, 40_00, :diagnose).expected_cost() == 739_00
+}

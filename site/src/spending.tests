@@ -13,3 +13,14 @@ test "today's spending is the bills and the new machines that a plan leads to" {
   expect totals[0] == 334_04  // That's 204.60 + 0.16 × (89 + 720).
   expect totals[1] == 381_62  // A year adds 0.84 × 49.10 + 0.16 × 39.60.
 }
+
+test "a fitting that fails and leads to a new machine counts in today's spending" {
+  given = Answers { ..Answers(:washer), age: 10, is_fee_credited: false }
+  var situation = advice.situation_of(given)
+  for id in 0..situation.suspects.size {
+    situation.suspects[id].chance = if id == 2 { 1000 } else { 0 }
+  }
+
+  // That's 89 + 25 + 0.3 × 700, and the half cent by which the fitting's cost was rounded up.
+  expect running_totals(plans.diagnose(situation), given)[0] == 324_01
+}

@@ -33,7 +33,7 @@ test "a diagnosis is worth it up to the stated fee, and not a cent more" {
     == "Is a diagnosis worth $134.90? No. It would be the best first step at $134.89 or less."
 }
 
-test "a diagnosis that wouldn't be the best bet if it were free has a lowest fee too" {
+test "a diagnosis that loses at one fee and wins at a higher one has a lowest fee too" {
   set_time_limit(120s)
   tab = open_tab("/")
   tab.click("Dishwasher")
@@ -43,9 +43,17 @@ test "a diagnosis that wouldn't be the best bet if it were free has a lowest fee
   tab.click("Parts only")
   tab.click("I'm handy")
   expect text(tab, "#worth")
-    == "Is a diagnosis worth $89? Yes. It's the best first step at any fee from $25.14 to $133.99."
+    == "Is a diagnosis worth $89? Yes. It's the best first step at any fee up to $133.99."
 
-  for (fee, is_worth) in [("25.13", false), ("25.14", true), ("133.99", true), ("134", false)] {
+  reply(tab, "Are the dishes cold at the end?", "No")
+  reply(tab, "Was it humming or grinding?", "No")
+  expect text(tab, "#worth")
+    == "Is a diagnosis worth $89? Yes. It's the best first step at any fee up to $54.96, or at any fee from $71.30 to $133.10."
+
+  for (fee, is_worth) in [
+    ("54.96", true), ("54.97", false), ("71.29", false), ("71.30", true), ("133.10", true),
+    ("133.11", false),
+  ] {
     tab.type("The fee just to look", fee)
     expect (text(tab, "#advice") == "Pay for a diagnosis") == is_worth
   }

@@ -3,10 +3,7 @@ part of fees
 
 // No bill has a bend between the two fees.
 spec fn is_straight(situation: Situation, low: Price, high: Price) -> Bool {
-  saving = situation.futures.replace - situation.futures.keep
-  every suspect in situation.suspects {
-    high <= bend_for(suspect.bill, saving, low) and high <= bend_for(suspect.full_bill, saving, low)
-  }
+  every suspect in situation.suspects { high <= first_bend(situation, suspect, low) }
 }
 
 spec fn cost_at(situation: Situation, path: Path, fee: Price) -> Int {
@@ -19,10 +16,15 @@ spec fn excess(situation: Situation, path: Path, fee: Price) -> Int {
 }
 
 // Up to a bend, each cent of the fee adds as much to a call's cost as the first did.
-proof fn call_rises_evenly(situation: Situation, bill: Price, low: Price, fee: Price) {
-  require low <= fee < bend_for(bill, situation.futures.replace - situation.futures.keep, low)
-  claim call_cost(with_fee(situation, fee + 1), bill) - call_cost(with_fee(situation, fee), bill)
-    == call_cost(with_fee(situation, low + 1), bill) - call_cost(with_fee(situation, low), bill)
+proof fn call_rises_evenly(situation: Situation, suspect: Suspect, low: Price, fee: Price) {
+  spec saving = quote.repair_worth(situation.futures, situation.fitting(suspect))
+
+  require low <= fee < bend_for(suspect.bill, saving, low)
+
+  claim call_cost(with_fee(situation, fee + 1), suspect)
+      - call_cost(with_fee(situation, fee), suspect)
+    == call_cost(with_fee(situation, low + 1), suspect)
+      - call_cost(with_fee(situation, low), suspect)
 }
 
 // If that's so of each fault's cost, it's so of their weighted sum.
@@ -52,18 +54,17 @@ proof fn path_rises_evenly(situation: Situation, path: Path, low: Price, fee: Pr
     :diagnose => {
       // The fee reaches a path's cost only through the call for each fault.
       prove every it in situation.suspects {
-        call_cost(a, it.bill) - call_cost(b, it.bill)
-          == call_cost(c, it.bill) - call_cost(d, it.bill)
+        call_cost(a, it) - call_cost(b, it) == call_cost(c, it) - call_cost(d, it)
       } by {
-        call_rises_evenly(situation, it.bill, low, fee)
+        call_rises_evenly(situation, it, low, fee)
       }
 
       sum_rises_evenly(
         situation.suspects,
-        it => call_cost(a, it.bill),
-        it => call_cost(b, it.bill),
-        it => call_cost(c, it.bill),
-        it => call_cost(d, it.bill),
+        it => call_cost(a, it),
+        it => call_cost(b, it),
+        it => call_cost(c, it),
+        it => call_cost(d, it),
       )
     }
     :try_part(fault, price, fallback) => {
@@ -72,8 +73,8 @@ proof fn path_rises_evenly(situation: Situation, path: Path, low: Price, fee: Pr
           == plans.fallback_cost(c, fallback, it) - plans.fallback_cost(d, fallback, it)
       }
 
-      prove plans.saved_by_cure(a, fault, fallback) - plans.saved_by_cure(b, fault, fallback)
-        == plans.saved_by_cure(c, fault, fallback) - plans.saved_by_cure(d, fault, fallback)
+      prove plans.own_fault_saving(a, fault, fallback) - plans.own_fault_saving(b, fault, fallback)
+        == plans.own_fault_saving(c, fault, fallback) - plans.own_fault_saving(d, fault, fallback)
     }
   }
 }
