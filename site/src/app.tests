@@ -14,8 +14,11 @@ test "on a phone nothing is cut off, and the verdict stays in sight" {
   expect text(tab, ".verdict-bar strong") == "Pay for a diagnosis | $493.16"
   for appliance in ["Dryer", "Dishwasher", "Fridge", "Washer"] {
     tab.click(appliance)
-    expect not tab.overflows_horizontally(css("html"))
-    expect not tab.overflows_horizontally(css(".odds"))
+    for skill in ["With a video", "I'm handy"] {
+      tab.click(skill)
+      expect not tab.overflows_horizontally(css("html"))
+      expect not tab.overflows_horizontally(css(".odds"))
+    }
   }
 }
 

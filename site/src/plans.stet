@@ -2,9 +2,9 @@
 import ./answers { Percent }
 import ./catalog { fault_count }
 import ./fitting { Fitting }
-import ./money { Price, divide_rounded }
+import ./money { Cents, Price, divide_rounded }
 import ./odds { Chance }
-import ./quote { Fate, Fee, Futures, Total }
+import ./quote { Choice, Fate, Fee, Futures, Total }
 
 // A fault, as far as money goes.
 pub data Suspect {
@@ -23,6 +23,22 @@ pub data Situation { suspects: Suspects, success: Percent, fee: Fee, futures: Fu
 
 pub fn Situation.fitting(self, suspect: Suspect) -> Fitting? {
   Fitting(try suspect.named_part, @success, suspect.full_bill, @futures)
+}
+
+// The highest quote to accept if this is the fault.
+pub fn Situation.limit(self, suspect: Suspect) -> Cents? {
+  quote.limit(@fee, @futures, @fitting(suspect))
+}
+
+// The best reply if this is the fault, and its usual bill is quoted.
+pub fn Situation.reply(self, suspect: Suspect) -> Choice {
+  quote.judge(suspect.bill, @fee, @futures, @fitting(suspect))
+}
+
+// Whether any fault's own limit is below the one that holds while the fault isn't known.
+pub fn Situation.has_lower_limits(self) -> Bool {
+  general = quote.limit(@fee, @futures, none) else return false
+  @suspects.any(it => @limit(it) is some(own) and own < general)
 }
 
 // What the owner does if the part doesn't help.
@@ -184,7 +200,7 @@ pub spec fn call_weight(
   ending: Ending,
 ) -> Int {
   futures = situation.futures
-  highest = quote.limit(situation.fee, futures, situation.fitting(suspect))
+  highest = situation.limit(suspect)
   is_accepted = highest is some(limit) and suspect.bill <= limit
   is_fitted = not is_accepted and refusal_cost(situation, suspect) < futures.replace
   is_repaired = is_accepted or (is_fitted and suspect.full_bill + futures.keep <= futures.replace)
@@ -312,7 +328,7 @@ fn visit(situation: Situation, suspect: Suspect, weight: Weight) -> Outcome {
   claim result.cost >= situation.fee.amount + min(situation.futures.keep, situation.futures.replace)
 
   (fee, futures) = (situation.fee, situation.futures)
-  choice = quote.judge(suspect.bill, fee, futures, situation.fitting(suspect))
+  choice = situation.reply(suspect)
   cost = fee.amount + quote.cost_of(choice, suspect.bill, fee, futures)
   match choice {
     :repair => Outcome { ending: :repaired, weight, cost }

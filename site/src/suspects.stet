@@ -3,17 +3,13 @@ import fields
 import extra/data_table { column }
 import ./catalog { FaultId, fault_count }
 import ./cutaway { Cutaway }
-import ./money
+import ./money { Cents }
 import ./owner
-import ./quote
+import ./quote { Choice }
 import ./words
 
-pub data Line { id: FaultId, name: Text, chance: Int, bill: Int, choice: Text }
+pub data Line { id: FaultId, name: Text, chance: Int, bill: Int, limit: Cents?, choice: Text }
 pub Line is fields.Fields
-
-live choices = owner.situation.suspects.map(
-  it => quote.judge(it.bill, owner.situation.fee, owner.situation.futures, none)
-)
 
 live lines = List.filled_by(fault_count, id => {
   suspect = owner.situation.suspects[id]
@@ -22,7 +18,8 @@ live lines = List.filled_by(fault_count, id => {
     name: owner.sheet.faults[id].name,
     chance: suspect.chance,
     bill: suspect.bill,
-    choice: if @choices[id] == :repair { "Repair" } else { "Replace" },
+    limit: owner.situation.limit(suspect),
+    choice: label(owner.situation.reply(suspect)),
   }
 })
 
@@ -31,6 +28,7 @@ pub view Suspects() {
     column("name", "Fault"),
     column("chance", "Odds"),
     column("bill", "Usual bill"),
+    column("limit", "Limit"),
     column("choice", "If so"),
   ]
   live table = data_table.table(@lines, line => line.name, @columns, default_sort: "-chance")
@@ -65,6 +63,18 @@ view Cell(line: Line, field: Str) {
     "bill" => <span class="bill">
       if line.bill == 0 { "Covered" } else { {money.short(line.bill)} }
     </span>
-    else => <span class="toned {words.choice_tone(@choices[line.id])}">{line.choice}</span>
+    "limit" => <span class="limit">{line.limit.map(cents => money.exact(cents)) else "None"}</span>
+    else => {
+      choice = owner.situation.reply(owner.situation.suspects[line.id])
+      <span class="toned {words.choice_tone(choice)}">{line.choice}</span>
+    }
+  }
+}
+
+fn label(choice: Choice) -> Text {
+  match choice {
+    :repair => "Repair"
+    :replace => "Replace"
+    :fit(_) => "Fit it yourself"
   }
 }

@@ -1,5 +1,5 @@
-import test_tabs { css }
-import ./steps { open_with_finding, open_worked_example, reply, text }
+import test_tabs { css, open_tab }
+import ./steps { open_with_finding, open_worked_example, part_field, reply, text }
 
 with test_tabs
 
@@ -50,7 +50,8 @@ test "a fault's bar is as long as its odds" {
 
 test "no column is cut off at the widths where the table and the drawing share a row" {
   tab = open_worked_example()
-  for width in [780, 820, 1180, 1260, 1280] {
+  tab.click(each("With a video", "I'm handy"))
+  for width in [560, 780, 820, 900, 1024, 1180, 1260, 1280, 1340] {
     tab.resize(width, 800)
     expect not tab.overflows_horizontally(css(".odds"))
   }
@@ -65,4 +66,50 @@ test "a finding stands at 100%, but only after the visit" {
 
   tab.click("Nobody has looked yet")
   expect text(tab, ".odds .chance") == "22.0% | 20.0% | 16.0% | 16.0% | 14.0% | 12.0%"
+}
+
+test "each fault has its own limit, and a handy owner fits the easy ones" {
+  tab = open_tab("/")
+  expect text(tab, ".odds .fault")
+    == "Drain pump | Control board | Motor | Drum bearings | Door lock | Drive belt"
+  expect text(tab, ".odds .limit") == "$199.50 | $502.30 | $502.30 | $502.30 | $183.50 | $159.00"
+
+  tab.click("I'm handy")
+  expect text(tab, ".odds .limit") == "$162.50 | $502.30 | $502.30 | $502.30 | $150.50 | $129.00"
+  expect text(tab, ".odds .toned")
+    == "Fit it yourself | Repair | Repair | Replace | Fit it yourself | Fit it yourself"
+
+  tab.type("A part you've tried in vain", "Drive belt")
+  expect text(tab, ".odds tbody tr:last-child :is(.fault, .limit, .toned)")
+    == "Drive belt | $502.30 | Repair"
+  tab.type("Age", "30")
+  expect tab.texts(css(".odds .limit")) == List.filled(6, "None")
+}
+
+test "a part's real price sets its own fault's limit, and no other's" {
+  tab = open_with_finding("Drive belt")
+  tab.type(part_field, "60")
+  expect text(tab, ".odds .letter") == "C | A | B | D | E | F"
+  expect text(tab, "#limit, .odds .limit")
+    == "$194.00 | $194.00 | $199.50 | $183.50 | $502.30 | $502.30 | $502.30"
+}
+
+test "no figure or reply is cut short, even on a small phone" {
+  set_time_limit(120s)
+  tab = open_tab("/")
+  tab.click("Dryer")
+  tab.click("I'm handy")
+  tab.type("A new one, installed", "9,999")
+  expect text(tab, ".odds tbody tr:nth-child(2) .toned") == "Fit it yourself"
+  for width in [320, 375, 650, 1280] {
+    tab.resize(width, 800)
+    expect not tab.overflows_horizontally(css(".odds"))
+    for row in 1..=2 {
+      for place in 1..=5 {
+        expect not tab.overflows_horizontally(
+          css(".odds tbody tr:nth-child({row}) > :nth-child({place})")
+        )
+      }
+    }
+  }
 }

@@ -29,6 +29,7 @@ h2 { color: var(--tone); font-size: clamp(1.8rem, 3.2vw, 2.6rem); line-height: 1
 
 .tag .eyebrow, .tag small { color: inherit; }
 .tag small { max-width: 12.5rem; line-height: 1.3; }
+#limit-warning { font-weight: 700; }
 .tag strong { font: 700 2.4rem/1.1 var(--font-heading); font-variant-numeric: lining-nums; }
 
 .words :global(:is(.money, .finding)) { max-width: 15rem; margin-block: 0.3rem; font-weight: 400; }

@@ -79,5 +79,8 @@ view LimitTag() {
         "for the repair alone, whatever the fee was"
       }
     </small>
+    if not owner.given.is_fee_paid and owner.situation.has_lower_limits() {
+      <small id="limit-warning">"Some faults have a lower limit. See the table."</small>
+    }
   </div>
 }

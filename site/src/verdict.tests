@@ -1,5 +1,5 @@
-import test_tabs { open_tab }
-import ./steps { open_worked_example, reply, text }
+import test_tabs { css, open_tab }
+import ./steps { finding_field, open_worked_example, part_field, reply, text }
 
 with test_tabs
 
@@ -65,4 +65,34 @@ test "an old machine that's dear to run isn't worth even a free repair" {
   expect text(tab, "#advice") == "Replace it now"
   expect text(tab, "#limit") == "None"
   expect text(tab, "#worth").ends_with("No. Even a free one wouldn't be a better first step.")
+}
+
+test "before the visit, the big limit warns just when some fault has a lower one" {
+  tab = open_tab("/")
+  expect text(tab, "#limit, #limit-warning")
+    == "$502.30 | Some faults have a lower limit. See the table."
+  expect text(tab, ".best .steps")
+    == "Pay $89, and take the quote only if it's within that fault's limit."
+
+  // At 12, even the belt costs more to fit than replacing does.
+  for (age, is_warned) in [("30", false), ("12", false), ("10", true)] {
+    tab.type("Age", age)
+    expect tab.count(css("#limit-warning")) == if is_warned { 1 } else { 0 }
+  }
+
+  tab.click("Rather not")
+  expect text(tab, "#limit-warning") == ""
+}
+
+test "a finding and its part's price change nothing while nobody has looked" {
+  tab = open_tab("/")
+  before = text(tab, "main")
+  tab.click("I've paid for a diagnosis")
+  tab.type(finding_field, "Drive belt")
+  tab.type(part_field, "60")
+  tab.click("Nobody has looked yet")
+  expect text(tab, "main") == before
+
+  tab.click("I've paid for a diagnosis")
+  expect text(tab, "#limit, #limit-warning") == "$194.00"
 }

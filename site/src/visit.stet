@@ -91,7 +91,7 @@ view FittingSteps(fitting: Fitting) {
   <p class="steps muted">
     "Fit the {money.short(fitting.price)} part yourself. If that fails, "
     if fitting.fallback == :repair {
-      "pay the usual bill, with no warranty or credit."
+      "pay the usual {money.short(fitting.cost_if_not - fitting.cost_if_cured)} bill, with no warranty or credit."
     } else {
       "replace the machine."
     }

@@ -139,7 +139,7 @@ test "an easy fault that's named gives a third card, and lowers the limit at onc
   expect text(tab, "#advice, .best h3")
     == "Fit the drive belt yourself | Fit the drive belt yourself"
   expect text(tab, ".best .steps")
-    == "Fit the $25 part yourself. If that fails, pay the usual bill, with no warranty or credit."
+    == "Fit the $25 part yourself. If that fails, pay the usual $150 bill, with no warranty or credit."
   expect text(tab, ".best li") == "70.0% you fix it $305.53 | 30.0% it's repaired $455.53"
 
   tab.type(quote_field, "159.00")
