@@ -1,8 +1,9 @@
 // The advice, the limit and the cards, just as the page states them. The views only draw these.
 import ./advice { Advice, advise, fitting_of, situation_of }
 import ./answers { Answers }
-import ./catalog { Sheet }
+import ./catalog { FaultId, Sheet, fault_count }
 import ./money { Cents }
+import ./odds
 import ./plans { Path, Plan }
 import ./quote { Choice }
 import ./words
@@ -179,4 +180,37 @@ pub proof fn a_paid_fee_changes_nothing(answers: Answers) {
 
   free = quote.Fee { amount: 0, is_credited: false }
   advice.a_visit_changes_only_the_fee(answers, free, true, answers.quote)
+}
+
+// A finding and its part's price count only after the visit.
+pub proof fn a_finding_waits_for_the_visit(answers: Answers) {
+  require not answers.is_fee_paid
+
+  spec unnamed = Answers { ..answers, finding: none, part_price: none }
+  claim situation_of(answers) == situation_of(unnamed)
+  claim Report(answers) == Report(unnamed)
+}
+
+// The answers once the technician has found this fault and quoted its usual bill.
+pub spec fn with_usual_quote(answers: Answers, fault: FaultId) -> Answers {
+  bill = situation_of(answers).suspects[fault].bill
+  Answers { ..answers, is_fee_paid: true, finding: fault, part_price: none, quote: bill }
+}
+
+// A fault's odds, times the cost on the card that will have the ribbon if it's found.
+pub spec fn later_cost(answers: Answers, fault: FaultId) -> Int {
+  best = Report(with_usual_quote(answers, fault)).cards.first_where(card => card.is_best)
+  situation_of(answers).suspects[fault].chance * (best?.cost else 0)
+}
+
+pub proof fn a_diagnosis_costs_what_is_later_advised(answers: Answers) {
+  require not answers.is_fee_paid
+
+  spec exact =
+    odds.certain * answers.fee + range_list(0, fault_count).sum(id => later_cost(answers, id))
+  claim every card in Report(answers).cards {
+    if card.subject is :plan(plan) and plan.path == :diagnose {
+      -odds.certain <= 2 * (exact - odds.certain * card.cost) < odds.certain
+    }
+  }
 }

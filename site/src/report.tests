@@ -1,0 +1,49 @@
+import ./catalog { FaultId, fault_count }
+
+fn best_cost(report: Report) -> Int {
+  report.cards.first_where(card => card.is_best)?.cost else panic("there's no best bet")
+}
+
+// Drawn prices are seldom close enough to the bills for the replies to compete.
+fn with_usual_prices(drawn: Answers) -> Answers {
+  Answers {
+    ..drawn,
+    age: drawn.age % 14,
+    price: 850_00 + drawn.price % 100,
+    fee: drawn.fee % 200_00,
+  }
+}
+
+test "a diagnosis costs what the page will later advise" (drawn: Answers) {
+  given = Answers { ..each(drawn, with_usual_prices(drawn)), is_fee_paid: false }
+  suspects = situation_of(given).suspects
+  var in_thousandths = given.fee * 1000
+  for id in 0..fault_count {
+    visited = Answers {
+      ..given,
+      is_fee_paid: true,
+      finding: id,
+      part_price: none,
+      quote: suspects[id].bill,
+    }
+
+    in_thousandths += suspects[id].chance * best_cost(Report(visited))
+  }
+
+  card = Report(given).cards.first_where(it => it.title == "Pay for a diagnosis")
+  expect card?.cost == (in_thousandths + 500).floor_div(1000)
+}
+
+test "with any finding, the stated limit is the last quote that's accepted" (
+  drawn: Answers,
+  finding: FaultId,
+) {
+  given = Answers { ..each(drawn, with_usual_prices(drawn)), is_fee_paid: true, finding }
+  limit = money.parse(Report(given).limit)
+  for quoted in [0, limit else 0, (limit else 0) + 1] {
+    report = Report(Answers { ..given, quote: quoted })
+    is_within = limit is some(highest) and quoted <= highest
+    expect (report.title == "Accept the quote") == is_within
+    expect report.cards.map(card => card.cost).min() == best_cost(report)
+  }
+}
