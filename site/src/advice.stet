@@ -134,6 +134,19 @@ pub fn situation_of(answers: Answers) -> Situation {
 
 // The third reply to a quote, if the technician has named a fault whose part she could fit.
 pub fn fitting_of(answers: Answers) -> Fitting? {
+  claim if answers.is_fee_paid and answers.finding is some(id) {
+    fault = answers.appliance.sheet().faults[id]
+    price = answers.part_price else (fault.part * 100)
+    full_bill = (fault.part + fault.labor) * 100
+    if fault.is_easy and answers.skill != :unwilling and answers.tried != id {
+      result == Fitting(price, answers.skill.success, full_bill, outlook.futures(answers))
+    } else {
+      result is none
+    }
+  } else {
+    result is none
+  }
+
   situation = situation_of(answers)
   situation.fitting(situation.suspects[try answers.known_fault()])
 }

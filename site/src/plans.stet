@@ -286,6 +286,16 @@ pub fn try_part(situation: Situation, fault: Int, price: Price, fallback: Fallba
 
   var outcomes =
     situation.suspects.map(it => fall_back(situation, price, fallback, it, it.chance * 100))
+  spec all_failed = outcomes
+  prove all_failed.sum(it => it.weight * it.cost) == situation.suspects.sum(
+    it => it.chance * 100 * (price + fallback_cost(situation, fallback, it))
+  )
+  prove every ending: Ending {
+    all_failed.sum(it => it.weight_of(ending)) == situation.suspects.sum(
+      it => fallback_weight(situation, fallback, it, it.chance * 100, ending)
+    )
+  }
+
   if situation.suspects.get(fault) is some(own) {
     // The part may cure its own fault, and isn't fitted again if it doesn't.
     cured = own.chance * situation.success
@@ -293,6 +303,21 @@ pub fn try_part(situation: Situation, fault: Int, price: Price, fallback: Fallba
     outcomes[fault] = fall_back(situation, price, fallback, tried, own.chance * 100 - cured)
     cost = price + situation.futures.keep
     outcomes.insert(fault, Outcome { ending: :fixed_by_owner, weight: cured, cost })
+
+    prove outcomes.sum(it => it.weight * it.cost)
+      == all_failed.sum(it => it.weight * it.cost)
+        - all_failed[fault].weight * all_failed[fault].cost
+        + cured * cost
+        + outcomes[fault + 1].weight * outcomes[fault + 1].cost
+    prove all_failed[fault].weight * all_failed[fault].cost
+        - cured * cost
+        - outcomes[fault + 1].weight * outcomes[fault + 1].cost
+      == own_fault_saving(situation, fault, fallback)
+    prove every ending: Ending {
+      outcomes.sum(it => it.weight_of(ending))
+        == all_failed.sum(it => it.weight_of(ending))
+          + own_fault_weight(situation, fault, fallback, ending)
+    }
   }
 
   Plan { path: :try_part(fault, price, fallback), outcomes }
@@ -306,6 +331,12 @@ fn fall_back(
   suspect: Suspect,
   weight: Weight,
 ) -> Outcome {
+  claim result.cost == price + fallback_cost(situation, fallback, suspect)
+    and result.weight == weight
+  claim every ending: Ending {
+    result.weight_of(ending) == fallback_weight(situation, fallback, suspect, weight, ending)
+  }
+
   afterward = match fallback {
     :replace => Outcome { ending: :replaced, weight, cost: situation.futures.replace }
     :diagnose => visit(situation, Suspect { ..suspect, bill: suspect.full_bill }, weight)

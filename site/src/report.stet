@@ -8,6 +8,8 @@ import ./plans { Path, Plan }
 import ./quote { Choice }
 import ./words
 
+part proofs/report
+
 // A card is for a path before the visit, and for a reply to the quote after it.
 pub type Subject = plan(Plan) | choice(Choice)
 
@@ -197,12 +199,21 @@ pub spec fn with_usual_quote(answers: Answers, fault: FaultId) -> Answers {
   Answers { ..answers, is_fee_paid: true, finding: fault, part_price: none, quote: bill }
 }
 
+// The limit that the table gives a fault before the visit is the one that holds once it's found.
+pub proof fn a_fault_keeps_its_limit(answers: Answers, fault: FaultId) {
+  require not answers.is_fee_paid
+
+  spec situation = situation_of(answers)
+  claim situation.limit(situation.suspects[fault]) == limit_for(with_usual_quote(answers, fault))
+}
+
 // A fault's odds, times the cost on the card that will have the ribbon if it's found.
 pub spec fn later_cost(answers: Answers, fault: FaultId) -> Int {
   best = Report(with_usual_quote(answers, fault)).cards.first_where(card => card.is_best)
   situation_of(answers).suspects[fault].chance * (best?.cost else 0)
 }
 
+// To the nearest cent, its card shows the fee, and then each fault's later cost by its odds.
 pub proof fn a_diagnosis_costs_what_is_later_advised(answers: Answers) {
   require not answers.is_fee_paid
 
@@ -213,4 +224,16 @@ pub proof fn a_diagnosis_costs_what_is_later_advised(answers: Answers) {
       -odds.certain <= 2 * (exact - odds.certain * card.cost) < odds.certain
     }
   }
+
+  situation = situation_of(answers)
+  prove every id in 0..fault_count {
+    later_cost(answers, id)
+      == situation.suspects[id].chance
+        * (plans.call_cost(situation, situation.suspects[id]) - answers.fee)
+  } by {
+    a_call_gets_the_later_advice(answers, id)
+  }
+
+  the_calls_add_up(situation, id => later_cost(answers, id), fault_count)
+  the_card_rounds_the_diagnosis(answers)
 }
