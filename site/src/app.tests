@@ -49,6 +49,15 @@ test "at the extremes all of the page is drawn, and the best bet is the cheapest
 const washer = Answers(:washer)
 const paid = Answers { ..washer, is_fee_paid: true }
 
+const dearest = Answers {
+  ..paid,
+  stay: answers.max_stay,
+  price: money.max_price,
+  fee: money.max_price,
+  quote: money.max_cents,
+  finding: 2,
+}
+
 // There's one of these for each kind of report.
 const verdicts: List<(Answers, Text)> = [
   (Answers { ..washer, age: 30 }, "Replace it now"),
@@ -58,6 +67,8 @@ const verdicts: List<(Answers, Text)> = [
   (Answers { ..paid, quote: 100_00 }, "Accept the quote"),
   (Answers { ..paid, quote: money.max_cents }, "Replace it now"),
   (Answers { ..paid, finding: 2, quote: 480_00 }, "Fit the drive belt yourself"),
+  (Answers { ..dearest, part_price: 0 }, "Fit the drive belt yourself"),
+  (Answers { ..dearest, part_price: money.max_price }, "Replace it now"),
   (Answers { ..paid, age: 30 }, "Replace it now"),
   (Answers { ..paid, age: 30, quote: 0 }, "Replace it now"),
 ]
