@@ -6,8 +6,9 @@ you expect to stay. It shows the best bet, the fees that a diagnosis is worth, a
 quote to accept. **Its faults, odds and prices are made up.**
 
 Answer what you can, and watch the odds move on the blueprint. If you try the part in vain, say so.
-Once the technician has been, choose "I've paid for a diagnosis" and type the quote. The link at the
-bottom shows the fault table and the assumptions. There's no server, and answers stay in your browser.
+Once the technician has been, choose "I've paid for a diagnosis", say what was found and type the quote.
+If the part is an easy one, the page also weighs fitting it yourself. The link at the bottom shows
+the fault table and the assumptions. There's no server, and answers stay in your browser.
 
 It's written in Stet, whose pages are experimental. You need Node 22.15 or later, and Chromium for a
 few of the tests.
@@ -33,27 +34,39 @@ holds the verdict's title, the limit's text, and each card's title, cost and rib
 - **The advised path has the lowest expected cost among those shown,** both exactly and when rounded
   to the cent. Whenever there are cards, just one has the "Best bet" ribbon. It's the one that the
   verdict names, and no card costs less. A part or a diagnosis is advised only if it beats replacing
-  (advice.stet). For a quote, the advice is the cheaper of accepting it and replacing (quote.stet).
+  (advice.stet). For a quote, with any finding, the advice is the cheapest of accepting it, replacing
+  and any fitting that's on offer (quote.stet).
 - **A fee already paid never counts in favor of repairing, unless it's credited.** The fee has no
   part in the odds, the bills, or the costs of keeping and replacing (advice.stet). If it isn't
-  credited, the report after the visit is that of a free one. If it is, it counts as that much off the
-  quote and no more, and never saves a machine that costs more to keep than to replace (quote.stet).
+  credited, the report after the visit is that of a free one, with any finding. If it is, it counts as
+  that much off the quote and no more. Neither a credit nor a cheap part saves a machine that costs
+  more to keep than to replace (quote.stet).
 - **A quote one cent above the limit changes the advice.** Every quote up to the limit is accepted,
-  and every one above it is refused. If the limit is "None", all are refused. The limit is the same
-  before the visit and after it, and its text reads back as the same cents, with or without its
-  dollar sign and its commas (money.stet).
+  and every one above it is refused. If the limit is "None", all are refused. That holds with any
+  finding. The big limit before the visit is the one after it if no fault is named, and a fault's own
+  limit is the one once it's named, at the table's part price. The limit's text reads back as the same
+  cents, with or without its dollar sign and its commas (money.stet).
+- **A diagnosis costs what the page will later advise.** To the nearest cent, its card shows the fee
+  plus each fault's odds times the best bet's cost after the visit, given that finding, its usual bill
+  as the quote, and the table's part price (report.stet).
 
 ## What else is proved
 
-- **What each path costs.** A diagnosis counts the fee, and then the cheaper of repairing and
-  replacing, for each fault by its odds. A part counts its price whether or not it helps, and a
-  repair after it is at the full bill. A call ends in a repair just when the bill is within the limit.
-  Expected costs are right to the nearest cent (plans.stet).
+- **What each path costs.** A diagnosis counts the fee, and then the cheapest of repairing, replacing
+  and fitting, for each fault by its odds. A part counts its price whether or not it helps. A repair
+  after it is at the full bill, and that part isn't fitted again. A call's quote is accepted just when
+  the bill is within that fault's limit. Expected costs are right to the nearest cent (plans.stet).
+- **Fitting the part that was found** is offered just when it's an easy one that you would fit and
+  haven't tried, at the price that you typed or else the table's (advice.stet). Its cost is the
+  average of its two endings, rounded with halves up (fitting.stet). Ties go to the quote, then to
+  replacing (quote.stet).
+- **A named fault stands at 100%** after the visit (odds.stet). Before it, neither the finding nor its
+  part's price changes the odds or the report (report.stet).
 - **Which paths are shown.** Before the visit, replacing and diagnosing always are. If there's any
   part to try, so is the best one, with its best fallback. No other part on offer, with either
   fallback, is cheaper than the advised path (advice.stet).
-- **The bills and the parts** are the table's, less what a warranty covers. An easy part is on offer
-  unless you'd rather not, or have tried one (advice.stet).
+- **The bills and the parts** are the table's, less what a warranty covers. An easy part can be tried
+  without a diagnosis unless you'd rather not, or have tried one (advice.stet).
 - **The fees that a diagnosis is worth.** It's advised at every fee in the ranges that are found, and
   at no other fee that can be typed (fees.stet).
 - **The odds add up to exactly 100%,** among the faults and among each path's outcomes. A path's
@@ -74,9 +87,10 @@ holds the verdict's title, the limit's text, and each card's title, cost and rib
   no earlier repairs.
 - That the views draw the report, since no claim can cover a view. A test reads back each kind of
   report, and others copy the limit from the page into the quote's field.
-- The sentences around the verdict, including the one that words the ranges of fees. Also the chance
-  and cost of each ending on a card, the tables, the chart and the map.
-- Other ways of typing an amount, the fields and controls, and saving.
+- The sentences around the verdict, including the ranges of fees, the distance from the usual bill and
+  the warning of lower limits. Also the chance and cost of each ending on a card, the warning about
+  the warranty, "Where the limit comes from", the tables, the chart and the map.
+- Other ways of typing an amount, the fields and controls, "I fitted it, and it didn't help", and saving.
 
 ## What's checked at run time
 
@@ -91,8 +105,8 @@ axis keep their guards on indexes and sums.
 - The replies to a quote are accepting it, replacing and, if the named fault is an easy one, fitting
   its part. That isn't offered if you'd rather not, or have tried that same part in vain.
 - Fitting costs the part, and works 70% or 90% of the time. Otherwise you replace the machine or pay
-  the fault's usual bill, whichever is cheaper, with no warranty, no credit and no further fee. Its
-  cost is rounded to the nearest cent, halves up, before any comparison.
+  the fault's usual bill, whichever is cheaper, with no warranty, no credit and no further fee. A tie
+  goes to the bill. Its cost is rounded to the nearest cent, halves up, before any comparison.
 - The part's price can be typed after the visit. It returns to the table's when the finding changes,
   and doesn't change the usual bill.
 - "I fitted it, and it didn't help" makes that the part tried in vain, empties the quote and unticks
@@ -125,10 +139,10 @@ axis keep their guards on indexes and sums.
 ## The code
 
 All of it is in site/src. The rules have no vars or views. `catalog` and `sheets` are the made-up
-table, `odds` and `outlook` turn `answers` into chances and costs, `quote`, `plans`, `advice` and
-`fees` decide, and `report` states the verdict. `lifespan`, `money`, `words`, `spending` and
-`notebook` are their helpers, and the longer lemmas are in site/src/proofs. `owner` is the state, and
-the rest are views.
+table, `odds` and `outlook` turn `answers` into chances and costs, `fitting`, `quote`, `plans`,
+`advice` and `fees` decide, and `report` states the verdict. `lifespan`, `money`, `words`, `spending`
+and `notebook` are their helpers, and the longer lemmas are in site/src/proofs. `owner` is the state,
+and the rest are views.
 
 The page uses Stet's look, data_table, tabs, dialog, toasts and icons. It leaves out tooltips, since
 the chart's figures are in its legend, for the year that a slider or the pointer picks. The

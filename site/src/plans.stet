@@ -286,6 +286,8 @@ pub fn try_part(situation: Situation, fault: Int, price: Price, fallback: Fallba
 
   var outcomes =
     situation.suspects.map(it => fall_back(situation, price, fallback, it, it.chance * 100))
+
+  // The sums are first proved as if the part cured nothing, and then corrected for its own fault.
   spec all_failed = outcomes
   prove all_failed.sum(it => it.weight * it.cost) == situation.suspects.sum(
     it => it.chance * 100 * (price + fallback_cost(situation, fallback, it))
