@@ -73,7 +73,9 @@ fn call_or_replace(given: Answers, chances: [F64], warranty: Warranty, tried: In
       if_not_cured = min((fault.part + fault.labor) * 100 + futures.keep, futures.replace)
       failure = if given.skill == :handy { 1 } else { 3 }
       in_tenths = (10 - failure) * futures.keep + failure * if_not_cured
-      cheapest = min(cheapest, given.fee + fault.part * 100 + (in_tenths + 5).floor_div(10))
+      typed = if given.is_fee_paid and given.finding == id { given.part_price } else { none }
+      part = typed else (fault.part * 100)
+      cheapest = min(cheapest, given.fee + part + (in_tenths + 5).floor_div(10))
     }
 
     calling += chances[id] * F64(cheapest)
@@ -87,4 +89,24 @@ test "the advice costs what the best way through the decision tree does" (drawn:
   given = each(drawn, Answers { ..drawn, price: 850_00, fee: 89_00, tried: none })
   advised = advise(situation_of(given)).best.expected_cost()
   expect (F64(advised) - cheapest_by_tree(given)).abs() <= 0.501
+}
+
+test "the decision tree takes the typed price of the part that was found" {
+  given = Answers {
+    appliance: :dryer,
+    age: 0,
+    warranty: :parts,
+    skill: :handy,
+    stay: 1,
+    parting: :leave,
+    price: 1,
+    tariff: 0,
+    fee: 0,
+    is_fee_credited: false,
+    is_fee_paid: true,
+    finding: 0,
+    part_price: 0,
+  }
+
+  expect advise(situation_of(given)).best.expected_cost() == 0 and cheapest_by_tree(given) == 0.0
 }
