@@ -20,11 +20,10 @@ few of the tests.
 
 ## Open questions
 
-- Should the page remember more than one part tried in vain? It keeps only the latest. If the pump
-  didn't help, and then nor did the belt that the technician named, finding the pump offers it again.
-- With "Not sure, or something else", the verdict, the limit and the cards are as they always were,
-  with no warning. The fault table still says what each fault would mean if she named it, which can be
-  a lower limit or "Fit it yourself". Should it leave those out?
+- Should a credited fee come off another repairer's price too? The ticket has that card's cost "worked
+  out just as the quote's is", and its cases all have the credit unticked. But the fee went to the
+  first firm, and a rule below says that a credit counts as that much off the quote and no more. So
+  it doesn't come off, and the card says so. With an $89 credit, another price of $350 makes the limit $439.
 
 ## The rules that must always hold
 
@@ -104,21 +103,29 @@ axis keep their guards on indexes and sums.
   verdict says how far the quote is from its usual bill, which is after any warranty.
 - The replies to a quote are accepting it, replacing and, if the named fault is an easy one, fitting
   its part. That isn't offered if you'd rather not, or have tried that same part in vain.
+- Another repairer's price adds a last reply, whether or not a fault is named. It's the whole bill, so
+  no warranty or credit comes off it. It counts only after the visit, and moves the limit even without
+  a quote. It's emptied when the finding changes, and doesn't change what fitting costs.
 - Fitting costs the part, and works 70% or 90% of the time. Otherwise you replace the machine or pay
   the fault's usual bill, whichever is cheaper, with no warranty, no credit and no further fee. A tie
   goes to the bill. Its cost is rounded to the nearest cent, halves up, before any comparison.
 - The part's price can be typed after the visit. It returns to the table's when the finding changes,
   and doesn't change the usual bill.
-- "I fitted it, and it didn't help" makes that the part tried in vain, empties the quote and unticks
-  the credit. It can be undone, like "Start over".
+- "I fitted it, and it didn't help" makes that the part tried in vain, empties the quote and the
+  other repairer's price, and unticks the credit. It can be undone, like "Start over".
+- Only the latest part tried in vain is remembered. If the pump didn't help, and then nor did the
+  belt, finding the pump offers it again.
+- The fault table gives each fault's own limit, even when no fault is named, and the best reply to its
+  usual bill. Only a named fault's row counts the other repairer's price. Once there's a quote, that
+  row has the verdict's reply.
 - The limit is the highest quote at which accepting costs no more than any other reply. If even a free
   repair costs more than replacing, it's "None", and not $0.
 - Before the visit, a diagnosis counts fitting as a third reply to each fault, at the table's price.
   The big limit weighs a quote only against replacing, and warns if some faults have a lower one.
 - Only one part is tried without a diagnosis. Fitting any part voids the warranty, and a failure
   lowers its fault's odds without ruling it out.
-- Between replies, a tie goes to the quote, then to replacing, and last to fitting. Between paths, it
-  goes to replacing, then to the part, and last to the diagnosis.
+- Between replies, a tie goes to the quote, then to the other repairer, then to replacing, and last to
+  fitting. Between paths, it goes to replacing, then to the part, and last to the diagnosis.
 - A credited fee that's larger than the bill isn't refunded.
 - A diagnosis can be the best first step at $89 and not at $60, since a cheaper call favors
   trying a part first. So the page gives each range of fees that it's worth, and not just the highest.
@@ -130,7 +137,7 @@ axis keep their guards on indexes and sums.
 - Ages run to 30 years, stays from 1 to 20, electricity to 80¢ a kWh, and prices to $99,999.99.
 - An amount has at most two digits after its point, and commas only between its thousands.
 - A price that can't be read goes back to what it was before the edit, and the page says so. A
-  quote that can't be read counts as no quote.
+  quote or another repairer's price that can't be read counts as none.
 - Each appliance keeps its own answers. "Start over" clears only the open one's, and can be undone
   for ten seconds. If the Undo replaces answers that were given since, it can be undone in its turn.
 - All tabs show the same answers. A change in one clears anything half-typed in the others.
