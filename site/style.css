@@ -15,6 +15,7 @@
 .tone-replace { --tone: light-dark(#b2451c, #f59b73); }
 .tone-part { --tone: light-dark(#14735a, #5fd0ac); }
 .tone-repair { --tone: light-dark(#2456a6, #8db6f7); }
+.tone-elsewhere { --tone: light-dark(#7440a0, #cba6f0); }
 
 body { background: var(--paper); }
 h1, h2, h3, p, figure { margin: 0; }

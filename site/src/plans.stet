@@ -364,7 +364,7 @@ fn visit(situation: Situation, suspect: Suspect, weight: Weight) -> Outcome {
   choice = situation.reply(suspect)
   cost = fee.amount + quote.cost_of(choice, suspect.bill, fee, futures)
   match choice {
-    :repair => Outcome { ending: :repaired, weight, cost }
+    :repair | :elsewhere(_) => Outcome { ending: :repaired, weight, cost }
     :replace => Outcome { ending: :replaced, weight, cost }
     :fit(fitting) => Outcome { ending: ending_of(fitting.fallback), weight, cost, fitting }
   }

@@ -18,11 +18,14 @@ pub data Fee { amount: Price, is_credited: Bool }
 // What becomes of the machine.
 pub type Fate = repair | replace
 
-// A reply to a quote.
-pub type Choice = repair | replace | fit(Fitting)
+// A reply to a quote. To go `elsewhere` is to have another repairer do the job, at that price.
+pub type Choice = repair | replace | fit(Fitting) | elsewhere(price: Cents)
 
-pub fn choices(fitting: Fitting?) -> List<Choice> {
-  if fitting is some(offered) { [:repair, :replace, :fit(offered)] } else { [:repair, :replace] }
+pub fn choices(fitting: Fitting?, other_price: Cents? = none) -> List<Choice> {
+  var replies: List<Choice> = [:repair, :replace]
+  if fitting is some(offered) { replies.push(:fit(offered)) }
+  if other_price is some(price) { replies.push(:elsewhere(price)) }
+  replies
 }
 
 // What's left to pay of a quote. A credit larger than the quote isn't refunded.
@@ -40,67 +43,94 @@ pub fn cost_of(choice: Choice, quote: Cents, fee: Fee, futures: Futures) -> Int 
   claim if choice == :replace { result == futures.replace }
   claim if choice is :fit(fitting) { result == fitting.cost }
 
+  // Only the firm that took the fee credits it.
+  claim if choice is :elsewhere(price) { result == price + futures.keep }
+
   match choice {
     :repair => fee.left_to_pay(quote) + futures.keep
     :replace => futures.replace
     :fit(fitting) => fitting.cost
+    :elsewhere(price) => price + futures.keep
   }
 }
 
-// The best reply to a quote that's too high. A tie goes to replacing, which is the lesser bother.
-pub fn rival(futures: Futures, fitting: Fitting?) -> Choice {
+// The best reply to a quote that's too high. A tie goes to the other repairer, and then to
+// replacing, which is less bother than fitting.
+pub fn rival(futures: Futures, fitting: Fitting?, other_price: Cents? = none) -> Choice {
+  if other_price is some(price) and price <= repair_worth(futures, fitting) {
+    return :elsewhere(price)
+  }
+
   if fitting is some(offered) and offered.cost < futures.replace { :fit(offered) } else { :replace }
 }
 
 // A tie goes to the repair, which keeps a machine off the scrap heap.
-pub fn judge(quote: Cents, fee: Fee, futures: Futures, fitting: Fitting?) -> Choice {
+pub fn judge(
+  quote: Cents,
+  fee: Fee,
+  futures: Futures,
+  fitting: Fitting?,
+  other_price: Cents? = none,
+) -> Choice {
   claim never panics
   claim terminates
-  claim choices(fitting).has(result)
-  claim every other in choices(fitting) {
+  claim choices(fitting, other_price).has(result)
+  claim every other in choices(fitting, other_price) {
     cost_of(result, quote, fee, futures) <= cost_of(other, quote, fee, futures)
   }
 
-  // Ties go to the quote, then to replacing, and last to fitting.
+  // Ties go to the quote, then to the other repairer, then to replacing, and last to fitting.
   claim result == :repair
     or cost_of(result, quote, fee, futures) < cost_of(:repair, quote, fee, futures)
+  claim if result is :replace | :fit(_) and other_price is some(price) {
+    cost_of(result, quote, fee, futures) < cost_of(:elsewhere(price), quote, fee, futures)
+  }
+
   claim if result is :fit(offered) { offered.cost < futures.replace }
 
-  other = rival(futures, fitting)
+  other = rival(futures, fitting, other_price)
   is_fair = cost_of(:repair, quote, fee, futures) <= cost_of(other, quote, fee, futures)
   if is_fair { :repair } else { other }
 }
 
 // The highest quote to accept, or none if even a free repair would cost more in the end.
-pub fn limit(fee: Fee, futures: Futures, fitting: Fitting?) -> Cents? {
+pub fn limit(fee: Fee, futures: Futures, fitting: Fitting?, other_price: Cents? = none) -> Cents? {
   claim never panics
   claim terminates
   claim match result {
     some(highest) => every quote: Cents {
-      (judge(quote, fee, futures, fitting) == :repair) == (quote <= highest)
+      (judge(quote, fee, futures, fitting, other_price) == :repair) == (quote <= highest)
     }
-    none => every quote: Cents { judge(quote, fee, futures, fitting) != :repair }
+    none => every quote: Cents { judge(quote, fee, futures, fitting, other_price) != :repair }
   }
 
   // One cent more is still a quote that can be given.
   claim if result is some(highest) { highest < money.max_cents }
 
-  saving = repair_worth(futures, fitting)
+  saving = repair_worth(futures, fitting, other_price)
   if saving < 0 { return none }
   if fee.is_credited { saving + fee.amount } else { saving }
 }
 
 // What a free repair would save, against the best of the other replies.
-pub fn repair_worth(futures: Futures, fitting: Fitting?) -> Int {
-  min(futures.replace, fitting?.cost else futures.replace) - futures.keep
+pub fn repair_worth(futures: Futures, fitting: Fitting?, other_price: Cents? = none) -> Int {
+  saving = min(futures.replace, fitting?.cost else futures.replace) - futures.keep
+  min(saving, other_price else saving)
 }
 
 // A fee that isn't credited leaves the advice and the limit just as a free visit would.
-pub proof fn a_paid_fee_is_sunk(quote: Cents, amount: Price, futures: Futures, fitting: Fitting?) {
+pub proof fn a_paid_fee_is_sunk(
+  quote: Cents,
+  amount: Price,
+  futures: Futures,
+  fitting: Fitting?,
+  other_price: Cents?,
+) {
   spec paid = Fee { amount, is_credited: false }
   spec free = Fee { amount: 0, is_credited: false }
-  claim judge(quote, paid, futures, fitting) == judge(quote, free, futures, fitting)
-  claim limit(paid, futures, fitting) == limit(free, futures, fitting)
+  claim judge(quote, paid, futures, fitting, other_price)
+    == judge(quote, free, futures, fitting, other_price)
+  claim limit(paid, futures, fitting, other_price) == limit(free, futures, fitting, other_price)
 }
 
 // A fee that is credited counts as that much off the quote, and as nothing more.
@@ -109,13 +139,16 @@ pub proof fn a_credit_is_only_a_discount(
   amount: Price,
   futures: Futures,
   fitting: Fitting?,
+  other_price: Cents?,
 ) {
-  claim judge(quote, Fee { amount, is_credited: true }, futures, fitting)
-    == judge(max(quote - amount, 0), Fee { amount: 0, is_credited: false }, futures, fitting)
+  spec credited = Fee { amount, is_credited: true }
+  spec free = Fee { amount: 0, is_credited: false }
+  claim judge(quote, credited, futures, fitting, other_price)
+    == judge(max(quote - amount, 0), free, futures, fitting, other_price)
 }
 
-// However large the credit, and however cheap the part, nobody is told to mend a machine that costs
-// more to keep than to replace.
+// However large the credit, and however cheap the part or the other repairer, nobody is told to
+// mend a machine that costs more to keep than to replace.
 pub proof fn no_credit_saves_a_money_pit(
   quote: Cents,
   fee: Fee,
@@ -123,9 +156,11 @@ pub proof fn no_credit_saves_a_money_pit(
   price: Price,
   success: Percent,
   full_bill: Price,
+  other_price: Cents?,
 ) {
+  spec fitting = Fitting(price, success, full_bill, futures)
   claim if futures.keep > futures.replace {
-    judge(quote, fee, futures, none) == :replace
-      and judge(quote, fee, futures, Fitting(price, success, full_bill, futures)) == :replace
+    judge(quote, fee, futures, none, other_price) == :replace
+      and judge(quote, fee, futures, fitting, other_price) == :replace
   }
 }

@@ -35,3 +35,23 @@ test "a fitting that ties with replacing isn't advised" {
   expect fitting.cost == futures.replace
   expect judge(300_01, sunk, futures, fitting) == :replace
 }
+
+test "a cheaper repairer sets the limit, and a tie goes to the quote" {
+  expect limit(sunk, futures, none, other_price: 250_00) == 250_00
+  expect judge(250_00, sunk, futures, none, other_price: 250_00) == :repair
+  expect judge(250_01, sunk, futures, none, other_price: 250_00) == :elsewhere(250_00)
+}
+
+test "the other repairer wins a tie with replacing or fitting, and loses by a cent" {
+  fitting = Fitting(25_00, 70, 150_00, futures)
+  expect judge(480_00, sunk, futures, none, other_price: 300_00) == :elsewhere(300_00)
+  expect judge(480_00, sunk, futures, none, other_price: 300_01) == :replace
+  expect judge(480_00, sunk, futures, fitting, other_price: 70_00) == :elsewhere(70_00)
+  expect judge(480_00, sunk, futures, fitting, other_price: 70_01) == :fit(fitting)
+}
+
+test "a credit comes off the quote, and not off the other repairer's price" {
+  expect cost_of(:elsewhere(250_00), 480_00, credited, futures) == 650_00
+  expect limit(credited, futures, none, other_price: 250_00) == 339_00
+  expect judge(480_00, credited, futures, none, other_price: 300_01) == :replace
+}

@@ -76,5 +76,6 @@ fn label(choice: Choice) -> Text {
     :repair => "Repair"
     :replace => "Replace"
     :fit(_) => "Fit it yourself"
+    :elsewhere(_) => "Other repairer"
   }
 }

@@ -80,6 +80,10 @@ pub view QuoteChoices() {
               "That's a {money.short(owner.given.price)} machine and the years after, less what you get back."
             </p>
             :fit(fitting) => <FittingSteps fitting={fitting}/>
+            :elsewhere(price) => <p class="muted">
+              "That's {money.exact(price)} to pay, and {money.exact(futures.keep)} for the years after."
+              if fee.is_credited { " The {money.short(fee.amount)} credit doesn't come off this bill." }
+            </p>
           }
         </CardFrame>
       }

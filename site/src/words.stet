@@ -40,6 +40,7 @@ pub fn choice_title(choice: Choice, answers: Answers) -> Text {
     :repair => "Accept the quote"
     :replace => "Replace it now"
     :fit(_) => "Fit the {found_part(answers)} yourself"
+    :elsewhere(_) => "Use the other repairer"
   }
 }
 
@@ -48,6 +49,7 @@ pub fn choice_tone(choice: Choice) -> Literal {
     :repair => "tone-repair"
     :replace => "tone-replace"
     :fit(_) => "tone-part"
+    :elsewhere(_) => "tone-elsewhere"
   }
 }
 
