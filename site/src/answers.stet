@@ -61,6 +61,8 @@ pub data Answers {
   finding: FaultId? = none,
   // What that fault's part really costs, if she has said.
   part_price: Price? = none,
+  // The whole bill that another repairer would charge for the job.
+  other_price: Cents? = none,
 }
 
 pub fn Answers.new(appliance: Appliance) -> Answers {
@@ -75,6 +77,11 @@ pub fn Answers.valid_warranty(self) -> Warranty {
 // A finding is kept while "Nobody has looked yet" is chosen, but doesn't count.
 pub fn Answers.known_fault(self) -> FaultId? {
   if @is_fee_paid { @finding } else { none }
+}
+
+// Nor does another repairer's price.
+pub fn Answers.other_offer(self) -> Cents? {
+  if @is_fee_paid { @other_price } else { none }
 }
 
 // A price that was typed for one part mustn't be taken for another's.

@@ -69,6 +69,8 @@ const verdicts: List<(Answers, Text)> = [
   (Answers { ..paid, finding: 2, quote: 480_00 }, "Fit the drive belt yourself"),
   (Answers { ..dearest, part_price: 0 }, "Fit the drive belt yourself"),
   (Answers { ..dearest, part_price: money.max_price }, "Replace it now"),
+  (Answers { ..dearest, other_price: 0 }, "Use the other repairer"),
+  (Answers { ..dearest, other_price: money.max_cents }, "Fit the drive belt yourself"),
   (Answers { ..paid, age: 30 }, "Replace it now"),
   (Answers { ..paid, age: 30, quote: 0 }, "Replace it now"),
 ]

@@ -19,7 +19,7 @@ pub live sheet = @given.appliance.sheet()
 pub live situation = situation_of(@given)
 pub live advised = advise(@situation)
 pub live fitting = fitting_of(@given)
-pub live limit = quote.limit(@situation.fee, @situation.futures, @fitting)
+pub live limit = quote.limit(@situation.fee, @situation.futures, @fitting, @given.other_offer())
 pub live stated = Report(@given)
 
 pub fn answer(change: pure fn(edit Answers)) { @notebook.change(it => change(edit it.open)) }

@@ -25,6 +25,15 @@ test "answers that were saved before there were findings still open" {
   expect text(tab, "#advice, #limit, .cost") == "Accept the quote | $502.30 | $671.53 | $693.83"
 }
 
+test "answers that were saved before there was another price open without one" {
+  tab = open_tab("/")
+  older = `{"open":{"appliance":"washer","price":70000,"is_fee_paid":true,"quote":48000,"finding":2,"part_price":6000}}`
+  tab.store(:local, "notebook", older)
+  tab.reload()
+  expect tab.value("Another repairer's price") == ""
+  expect text(tab, "#limit, .cost") == "$194.00 | $671.53 | $693.83 | $385.53"
+}
+
 test "saved answers that can't be read give a fresh page" {
   tab = open_worked_example()
   tab.store(:local, "notebook", each("\{", `{"open":{"appliance":"washer","price":1,"stay":0}}`))

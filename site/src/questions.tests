@@ -11,6 +11,7 @@ const money_fields: List<Text> = [
   "A new one, installed",
   "The fee just to look",
   "The quote, after any warranty",
+  "Another repairer's price",
 ]
 
 // Saves some answers as another tab would, and reads them back from every control.
@@ -18,7 +19,7 @@ fn expect_to_show(tab: BrowserTab, given: Answers) {
   tab.store(:local, "notebook", json.encode(Notebook { open: given }))
 
   expect money_fields.map(field => money.parse(tab.value(field)))
-    == [some(given.price), some(given.fee), given.quote]
+    == [some(given.price), some(given.fee), given.quote, given.other_price]
   expect tab.count(css(".money small")) == 0
   expect ["Age", "You expect to stay", "Electricity"].map(slider => tab.value(slider))
     == ["{given.age}", "{given.stay}", "{given.tariff}"]
@@ -53,6 +54,7 @@ const fridge = Answers {
   quote: 310_00,
   finding: 0,
   part_price: 41_50,
+  other_price: 275_25,
 }
 
 test "the controls show what another tab has answered, whatever was left in their fields" {
@@ -91,6 +93,7 @@ test "each choice and each extreme that storage allows has a place in its contro
 
   expect_to_show(tab, Answers { ..given, age: 0, stay: 1, tariff: 0, tried: none, finding: none })
   expect_to_show(tab, Answers { ..given, age: max_age, stay: max_stay, tariff: max_tariff })
-  expect_to_show(tab, Answers { ..given, price: 0, fee: 0, quote: none })
+  expect_to_show(tab, Answers { ..given, price: 0, fee: 0, quote: none, other_price: none })
   expect_to_show(tab, Answers { ..given, price: max_price, fee: max_price, quote: money.max_cents })
+  expect_to_show(tab, Answers { ..given, other_price: money.max_cents })
 }

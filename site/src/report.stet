@@ -47,7 +47,8 @@ pub fn Report.new(answers: Answers) -> Report {
   }
 
   situation = situation_of(answers)
-  highest = quote.limit(situation.fee, situation.futures, fitting_of(answers))
+  highest =
+    quote.limit(situation.fee, situation.futures, fitting_of(answers), answers.other_offer())
   limit = highest.map(cents => money.exact(cents)) else "None"
   if not answers.is_fee_paid {
     return of_paths(advise(situation), answers.appliance.sheet(), limit)
@@ -88,8 +89,8 @@ fn of_paths(advised: Advice, sheet: Sheet, limit: Str) -> Report {
 
 fn of_quote(quoted: Cents, answers: Answers, limit: Str) -> Report {
   (situation, fitting) = (situation_of(answers), fitting_of(answers))
-  best = quote.judge(quoted, situation.fee, situation.futures, fitting)
-  cards = quote.choices(fitting).map(choice => Card {
+  best = quote.judge(quoted, situation.fee, situation.futures, fitting, answers.other_price)
+  cards = quote.choices(fitting, answers.other_price).map(choice => Card {
     subject: :choice(choice),
     title: words.choice_title(choice, answers),
     tone: words.choice_tone(choice),
@@ -101,7 +102,8 @@ fn of_quote(quoted: Cents, answers: Answers, limit: Str) -> Report {
 }
 
 pub spec fn limit_for(answers: Answers) -> Cents? {
-  quote.limit(situation_of(answers).fee, situation_of(answers).futures, fitting_of(answers))
+  situation = situation_of(answers)
+  quote.limit(situation.fee, situation.futures, fitting_of(answers), answers.other_offer())
 }
 
 // There's a card for each path that the rules show, and the title names the one that they advise.
@@ -140,7 +142,7 @@ pub spec fn judges_the_quote(report: Report, answers: Answers) -> Bool {
 
   quoted = answers.quote else return names_the_best and report.cards.is_empty()
   situation = situation_of(answers)
-  choices = quote.choices(fitting_of(answers))
+  choices = quote.choices(fitting_of(answers), answers.other_price)
   names_the_best and report.cards.size == choices.size and every i, choice in choices {
     report.cards[i].subject == :choice(choice)
       and report.cards[i].title == words.choice_title(choice, answers)
@@ -148,11 +150,17 @@ pub spec fn judges_the_quote(report: Report, answers: Answers) -> Bool {
   }
 }
 
-// She's told to fit the part that was found if that beats replacing, and otherwise to replace.
+// She's sent to the other repairer if nothing else is cheaper. Failing that, she's told to fit the
+// part that was found if that beats replacing, and otherwise to replace.
 pub spec fn refuses_the_quote(title: Str, answers: Answers) -> Bool {
-  if answers.finding is some(found)
+  futures = situation_of(answers).futures
+  if answers.other_price is some(price)
+      and price + futures.keep
+        <= min(futures.replace, fitting_of(answers)?.cost else futures.replace) {
+    title == "Use the other repairer"
+  } else if answers.finding is some(found)
       and fitting_of(answers) is some(fitting)
-      and fitting.cost < situation_of(answers).futures.replace {
+      and fitting.cost < futures.replace {
     title == "Fit the " + answers.appliance.sheet().faults[found].name.lower_ascii() + " yourself"
   } else {
     title == "Replace it now"
@@ -160,10 +168,16 @@ pub spec fn refuses_the_quote(title: Str, answers: Answers) -> Bool {
 }
 
 // The limit as it's written is accepted when it's typed as a quote, and a cent more is refused. The
-// one that's written before the visit holds after it, unless a fault is named.
+// one that's written before the visit holds after it, unless a fault or another price is named.
 pub proof fn the_stated_limit_is_exact(answers: Answers) {
   spec stated = Report(answers).limit
-  spec visited = Answers { ..answers, is_fee_paid: true, finding: answers.known_fault() }
+  spec visited = Answers {
+    ..answers,
+    is_fee_paid: true,
+    finding: answers.known_fault(),
+    other_price: answers.other_offer(),
+  }
+
   claim money.parse(stated) == limit_for(answers)
   claim if money.parse(stated) is some(typed) {
     refused = Report(Answers { ..visited, quote: typed + 1 }).title
@@ -193,10 +207,18 @@ pub proof fn a_finding_waits_for_the_visit(answers: Answers) {
   claim Report(answers) == Report(unnamed)
 }
 
-// The answers once the technician has found this fault and quoted its usual bill.
+// The answers once the technician has found this fault and quoted its usual bill, and before she
+// has asked anyone else.
 pub spec fn with_usual_quote(answers: Answers, fault: FaultId) -> Answers {
   bill = situation_of(answers).suspects[fault].bill
-  Answers { ..answers, is_fee_paid: true, finding: fault, part_price: none, quote: bill }
+  Answers {
+    ..answers,
+    is_fee_paid: true,
+    finding: fault,
+    part_price: none,
+    quote: bill,
+    other_price: none,
+  }
 }
 
 // The limit that the table gives a fault before the visit is the one that holds once it's found.

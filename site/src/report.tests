@@ -11,6 +11,7 @@ fn with_usual_prices(drawn: Answers) -> Answers {
     age: drawn.age % 14,
     price: 850_00 + drawn.price % 100,
     fee: drawn.fee % 200_00,
+    other_price: drawn.other_price.map(price => price % 600_00),
   }
 }
 
@@ -25,6 +26,7 @@ test "a diagnosis costs what the page will later advise" (drawn: Answers) {
       finding: id,
       part_price: none,
       quote: suspects[id].bill,
+      other_price: none,
     }
 
     in_thousandths += suspects[id].chance * best_cost(Report(visited))

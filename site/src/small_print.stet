@@ -83,7 +83,7 @@ view Assumptions() {
       "The right part cures the fault 70% of the time with a video, and 90% if you're handy. Unplug the machine first."
     </li>
     <li>
-      "The technician always finds the fault. A credited fee comes off the bill, and is never refunded."
+      "The technician always finds the fault. A credited fee comes off that firm's bill, and is never refunded."
     </li>
     <li>
       "Only one part is tried without a diagnosis. After one, you can fit an easy part that you haven't tried. If that fails, you replace the machine or pay the usual bill in full."

@@ -24,6 +24,7 @@ pub fn open_worked_example() -> BrowserTab {
 pub const finding_field = "What did the technician find?"
 pub const part_field = "The part, if you buy it yourself"
 pub const quote_field = "The quote, after any warranty"
+pub const other_field = "Another repairer's price"
 
 // The fresh washer, after the visit. Its stay costs $280.53 if it's mended and $693.83 if it's
 // replaced, and the $89 fee is credited.
@@ -31,5 +32,14 @@ pub fn open_with_finding(fault: Str) -> BrowserTab {
   tab = open_tab("/")
   tab.click("I've paid for a diagnosis")
   tab.type(finding_field, fault)
+  tab
+}
+
+// The same with no credit, and a quote of $480, which costs $760.53 to accept.
+pub fn open_with_two_prices(fault: Str, other_price: Str) -> BrowserTab {
+  tab = open_with_finding(fault)
+  tab.click("The fee is credited toward a repair")
+  tab.type(quote_field, "480")
+  tab.type(other_field, other_price)
   tab
 }

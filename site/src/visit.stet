@@ -21,6 +21,13 @@ pub view QuoteVerdict() {
       is_optional={true}
       on.enter={owner.answer(it => it.quote = value)}
     />
+    <MoneyField
+      label="Another repairer's price"
+      amount={owner.given.other_price}
+      most={money.max_cents}
+      is_optional={true}
+      on.enter={owner.answer(it => it.other_price = value)}
+    />
     if owner.given.quote is some(quoted) and owner.limit is some(limit) {
       <p id="gap"><strong>{gap(quoted, limit)}</strong></p>
     }
@@ -82,7 +89,9 @@ pub view QuoteChoices() {
             :fit(fitting) => <FittingSteps fitting={fitting}/>
             :elsewhere(price) => <p class="muted">
               "That's {money.exact(price)} to pay, and {money.exact(futures.keep)} for the years after."
-              if fee.is_credited { " The {money.short(fee.amount)} credit doesn't come off this bill." }
+              if fee.is_credited {
+                " The {money.short(fee.amount)} credit doesn't come off this bill."
+              }
             </p>
           }
         </CardFrame>
@@ -109,7 +118,8 @@ view FittingSteps(fitting: Fitting) {
 
 fn gap(quoted: Cents, limit: Cents) -> Text {
   if quoted == limit {
-    return "That's exactly your limit. A tie goes to the repair."
+    winner = if owner.given.other_price is none { "repair" } else { "quote" }
+    return "That's exactly your limit. A tie goes to the {winner}."
   }
 
   "That's {distance(quoted, limit)} your limit."

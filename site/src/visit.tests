@@ -1,6 +1,7 @@
 import test_tabs { BrowserTab, css, open_tab }
 import ./steps {
-  finding_field, open_with_finding, open_worked_example, part_field, quote_field, text,
+  finding_field, open_with_finding, open_with_two_prices, open_worked_example, other_field,
+  part_field, quote_field, text,
 }
 
 with test_tabs
@@ -267,4 +268,80 @@ test "while a warranty runs, both cards for a part say that fitting voids it" {
   tab.click("I've paid for a diagnosis")
   tab.type("A part you've tried in vain", "Drain pump")
   expect tab.count(css(".path")) == 3 and text(tab, ".voids") == ""
+}
+
+test "another repairer's price adds a last card, unless it's empty or can't be read" {
+  tab = open_with_two_prices("Motor", "350")
+  expect text(tab, ".path h3") == "Accept the quote | Replace it now | Use the other repairer"
+  expect text(tab, "#advice, #limit, .cost")
+    == "Use the other repairer | $350.00 | $760.53 | $693.83 | $630.53"
+  expect text(tab, ".best p") == "That's $350.00 to pay, and $280.53 for the years after."
+
+  typed = each("", "abc")
+  tab.type(other_field, typed)
+  expect text(tab, "#advice, #limit, .cost") == "Replace it now | $413.30 | $760.53 | $693.83"
+  expect text(tab, ".money small").is_empty() == typed.is_empty()
+}
+
+test "the other repairer's price is the limit, even without a quote or a named fault" {
+  tab = open_with_two_prices(each("Motor", "Not sure, or something else"), "350")
+  tab.type(quote_field, "350.00")
+  expect text(tab, "#advice") == "Accept the quote"
+  expect text(tab, "#gap") == "That's exactly your limit. A tie goes to the quote."
+  tab.type(quote_field, "350.01")
+  expect text(tab, "#advice") == "Use the other repairer"
+  tab.type(quote_field, "")
+  expect text(tab, "#advice, #limit, .cost") == "That depends on the quote | $350.00"
+}
+
+test "the other repairer wins a tie with replacing, but can't save a worn-out machine" {
+  tab = open_with_two_prices("Motor", "413.30")
+  expect text(tab, "#advice, #limit, .cost")
+    == "Use the other repairer | $413.30 | $760.53 | $693.83 | $693.83"
+  tab.type(other_field, "413.31")
+  expect text(tab, "#advice, #limit") == "Replace it now | $413.30"
+
+  tab.type("Age", "20")
+  tab.type(other_field, "0")
+  expect text(tab, "#advice, #limit, .tone-elsewhere .cost") == "Replace it now | None | $696.35"
+}
+
+test "the other repairer wins a tie with fitting, whose own cost stays as it is" {
+  tab = open_with_two_prices("Drive belt", "120")
+  expect text(tab, ".path h3")
+    == "Accept the quote | Replace it now | Fit the drive belt yourself | Use the other repairer"
+  for (price, stated, cost) in [
+    ("120", "Fit the drive belt yourself | $70.00", "$400.53"),
+    ("70", "Use the other repairer | $70.00", "$350.53"),
+    ("60", "Use the other repairer | $60.00", "$340.53"),
+  ] {
+    tab.type(other_field, price)
+    expect text(tab, "#advice, #limit") == stated
+    expect text(tab, ".cost") == "$760.53 | $693.83 | $350.53 | {cost}"
+  }
+}
+
+test "the other repairer doesn't credit the fee, and its card says so" {
+  tab = open_with_two_prices("Motor", "350")
+  tab.click("The fee is credited toward a repair")
+  expect text(tab, "#advice, #limit, .cost")
+    == "Use the other repairer | $439.00 | $671.53 | $693.83 | $630.53"
+  expect text(tab, ".best p").ends_with("after. The $89 credit doesn't come off this bill.")
+  tab.type(quote_field, "439")
+  expect text(tab, "#advice") == "Accept the quote"
+}
+
+test "the other price outlasts a reload, and changes nothing while nobody has looked" {
+  tab = open_with_two_prices("Motor", "350")
+  tab.reload()
+  expect tab.value(other_field) == "350"
+  tab.click("Nobody has looked yet")
+  expect text(tab, "#limit, .cost") == "$413.30 | $693.83 | $618.92 | $604.40"
+  with_price = text(tab, "main")
+
+  tab.click("I've paid for a diagnosis")
+  expect text(tab, "#limit") == "$350.00"
+  tab.type(other_field, "")
+  tab.click("Nobody has looked yet")
+  expect text(tab, "main") == with_price
 }

@@ -22,7 +22,8 @@ proof fn the_ribbon_is_on_the_best_reply(answers: Answers, quoted: Cents) {
   require answers.is_fee_paid and answers.quote == quoted
 
   spec situation = situation_of(answers)
-  spec best = quote.judge(quoted, situation.fee, situation.futures, fitting_of(answers))
+  spec best =
+    quote.judge(quoted, situation.fee, situation.futures, fitting_of(answers), answers.other_price)
   claim Report(answers).cards.first_where(card => card.is_best)?.cost
     == quote.cost_of(best, quoted, situation.fee, situation.futures)
 }
