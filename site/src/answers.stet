@@ -84,15 +84,22 @@ pub fn Answers.other_offer(self) -> Cents? {
   if @is_fee_paid { @other_price } else { none }
 }
 
-// A price that was typed for one part mustn't be taken for another's.
+// A price that was typed for one part or job mustn't be taken for another's.
 pub fn Answers.set_finding(edit self, finding: FaultId?) {
-  claim self == Answers { ..old self, finding, part_price: @part_price }
-  claim if finding == old @finding { @part_price == old @part_price } else { @part_price is none }
+  claim self == Answers { ..old self, finding, part_price: @part_price, other_price: @other_price }
+  claim if finding == old @finding {
+    self == old self
+  } else {
+    @part_price is none and @other_price is none
+  }
 
-  if finding != @finding { (@finding, @part_price) = (finding, none) }
+  if finding != @finding {
+    (@finding, @part_price, @other_price) = (finding, none, none)
+  }
 }
 
-// She has fitted the part that was found, and it didn't help. The quote and its credit have lapsed.
+// She has fitted the part that was found, and it didn't help. The quote, its credit and the other
+// repairer's price have lapsed.
 pub fn Answers.after_failed_fitting(self) -> Answers {
-  Answers { ..self, tried: @finding, quote: none, is_fee_credited: false }
+  Answers { ..self, tried: @finding, quote: none, is_fee_credited: false, other_price: none }
 }

@@ -42,9 +42,15 @@ pub action give_up_fitting() {
   overlap if running
 
   part = words.found_part(@given)
+  cleared = if @given.other_price is none {
+    "The quote and its credit"
+  } else {
+    "The quote, its credit and the other repairer's price"
+  }
+
   await change_with_undo(
     @given.after_failed_fitting(),
-    "The {part} now counts as tried. The quote and its credit were cleared.",
+    "The {part} now counts as tried. {cleared} were cleared.",
   )
 }
 

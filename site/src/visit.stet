@@ -12,7 +12,7 @@ import ./words
 pub view QuoteVerdict() {
   <Verdict>
     <Finding/>
-    // The key clears a half-typed price when another part takes its place.
+    // The keys clear half-typed prices when another fault is named.
     <PartPrice key={owner.given.finding}/>
     <MoneyField
       label="The quote, after any warranty"
@@ -22,6 +22,7 @@ pub view QuoteVerdict() {
       on.enter={owner.answer(it => it.quote = value)}
     />
     <MoneyField
+      key={owner.given.finding}
       label="Another repairer's price"
       amount={owner.given.other_price}
       most={money.max_cents}

@@ -345,3 +345,28 @@ test "the other price outlasts a reload, and changes nothing while nobody has lo
   tab.click("Nobody has looked yet")
   expect text(tab, "main") == with_price
 }
+
+test "the other price goes with a failed fitting or a new finding, and Undo brings it back" {
+  tab = open_with_two_prices("Drive belt", "60")
+  tab.click("I fitted it, and it didn't help")
+  expect tab.value(quote_field) == "" and tab.value(other_field) == ""
+  expect text(tab, "#limit") == "$413.30"
+  expect tab.is_visible(
+    "The drive belt now counts as tried. The quote, its credit and the other repairer's price were cleared."
+  )
+
+  tab.click("Undo")
+  expect tab.value(quote_field) == "480" and tab.value(other_field) == "60"
+
+  tab.type(finding_field, "Drain pump")
+  expect tab.value(quote_field) == "480" and tab.value(other_field) == ""
+  expect text(tab, "#advice, #limit, .best .cost")
+    == "Fit the drain pump yourself | $110.50 | $391.03"
+}
+
+test "another price that can't be read goes with its finding too" {
+  tab = open_with_two_prices("Motor", "35o")
+  expect text(tab, ".money small") == "Type an amount such as 89.50, up to $9,999,999.99."
+  tab.type(finding_field, each("Drain pump", "Not sure, or something else"))
+  expect tab.value(other_field) == "" and text(tab, ".money small") == ""
+}
