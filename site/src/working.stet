@@ -19,7 +19,8 @@ fn entry(item: Str, keep: Int, replace: Int) -> Entry {
 live keeping = outlook.ledger(:repair, owner.given, owner.given.stay)
 live replacing = outlook.ledger(:replace, owner.given, owner.given.stay)
 
-live rival = quote.rival(owner.situation.futures, owner.fitting)
+live other_price = owner.given.other_offer()
+live rival = quote.rival(owner.situation.futures, owner.fitting, @other_price)
 
 live entries: List<Entry> = [
   entry("New machines", @keeping.machines, @replacing.machines),
@@ -74,6 +75,10 @@ view Rival() {
   <p id="rival">
     if owner.limit is none {
       <strong>"Replacing beats any quote."</strong>
+    } else if @rival is :elsewhere(price) {
+      <strong>"The other repairer sets the limit."</strong>
+      " That's {money.exact(price)} for the job and {money.exact(@keeping.total())} for the years after, which is no more than replacing"
+      if owner.fitting is none { "." } else { " or fitting the {part} yourself." }
     } else if @rival is :fit(fitting) {
       <strong>"Fitting the {part} yourself sets the limit."</strong>
       " It costs {money.exact(fitting.cost)}, which is less than replacing. {fitting_sum(fitting)}"
@@ -94,11 +99,15 @@ fn fitting_sum(fitting: Fitting) -> Text {
 }
 
 view Conclusion() {
-  saving = quote.repair_worth(owner.situation.futures, owner.fitting)
+  saving = quote.repair_worth(owner.situation.futures, owner.fitting, @other_price)
 
   <p id="saving">
     if owner.limit is some(limit) {
-      if @rival == :replace { "So keeping it saves " } else { "So not having to fit it saves " }
+      match @rival {
+        :elsewhere(_) => "So not having to go there saves "
+        :fit(_) => "So not having to fit it saves "
+        else => "So keeping it saves "
+      }
       <strong>{money.exact(saving)}</strong>
       ", which is what a repair is worth."
       if owner.given.is_fee_credited {

@@ -1,5 +1,7 @@
 import test_tabs { css }
-import ./steps { open_with_finding, open_worked_example, text }
+import ./steps {
+  open_with_finding, open_with_two_prices, open_worked_example, other_field, quote_field, text,
+}
 
 with test_tabs
 
@@ -50,4 +52,30 @@ test "the working says when replacing sets the limit although she could fit the 
   expect text(tab, "#rival")
     == "Replacing sets the limit. Fitting the drive belt yourself is no cheaper, at $704.61."
   expect text(tab, "#saving").starts_with("So keeping it saves $20.31,")
+}
+
+test "the working says when the other repairer sets the limit, even without a quote" {
+  tab = open_with_two_prices("Motor", "350")
+  tab.type(quote_field, each("480", ""))
+  expect text(tab, "#rival")
+    == "The other repairer sets the limit. That's $350.00 for the job and $280.53 for the years after, which is no more than replacing."
+  tab.click("The fee is credited toward a repair")
+  expect text(tab, "#saving")
+    == "So not having to go there saves $350.00, which is what a repair is worth. The $89 credit makes that a quote of $439.00."
+
+  tab.type(other_field, "413.30")
+  expect text(tab, "#rival strong") == "The other repairer sets the limit."
+  tab.type(other_field, "413.31")
+  expect text(tab, "#rival, #saving strong") == "Replacing sets the limit. | $413.30"
+  tab.type("Age", "20")
+  tab.type(other_field, "0")
+  expect text(tab, "#rival") == "Replacing beats any quote."
+}
+
+test "the other repairer sets the limit only if fitting is no cheaper" {
+  tab = open_with_two_prices("Drive belt", "70")
+  expect text(tab, "#rival").ends_with("no more than replacing or fitting the drive belt yourself.")
+  tab.type(other_field, "70.01")
+  expect text(tab, "#rival strong, #saving strong")
+    == "Fitting the drive belt yourself sets the limit. | $70.00"
 }
