@@ -1,4 +1,4 @@
-// The advice, the limit and the cards, just as the page states them. The views only draw these.
+// The advice, the limits and the cards, just as the page states them. The views only draw these.
 import ./advice { Advice, advise, fitting_of, situation_of }
 import ./answers { Answers }
 import ./catalog { FaultId, Sheet, fault_count }
@@ -99,6 +99,43 @@ fn of_quote(quoted: Cents, answers: Answers, limit: Str) -> Report {
   })
 
   Report { title: words.choice_title(best, answers), tone: words.choice_tone(best), limit, cards }
+}
+
+// What the fault table says of one fault: the highest quote to accept, and what to do if it's so.
+pub data Row { limit: Cents?, reply: Choice }
+
+pub fn fault_rows(answers: Answers) -> List<Row> {
+  claim never panics
+  claim terminates
+  claim result.size == fault_count
+
+  // A named fault's row agrees with the verdict. No other row follows the quote or the other price.
+  spec unpriced = situation_of(Answers { ..answers, quote: none, other_price: none })
+  claim every id, row in result {
+    if answers.is_fee_paid and answers.finding == id {
+      quoted = Answers { ..answers, quote: answers.quote else unpriced.suspects[id].bill }
+      row.limit == limit_for(answers)
+        and words.choice_title(row.reply, quoted) == Report(quoted).title
+    } else {
+      row.limit == unpriced.limit(unpriced.suspects[id])
+        and row.reply == unpriced.reply(unpriced.suspects[id])
+    }
+  }
+
+  situation = situation_of(answers)
+  (fee, futures) = (situation.fee, situation.futures)
+  List.filled_by(fault_count, id => {
+    suspect = situation.suspects[id]
+    if answers.known_fault() != id {
+      return Row { limit: situation.limit(suspect), reply: situation.reply(suspect) }
+    }
+
+    (quoted, fitting) = (answers.quote else suspect.bill, situation.fitting(suspect))
+    Row {
+      limit: quote.limit(fee, futures, fitting, answers.other_price),
+      reply: quote.judge(quoted, fee, futures, fitting, answers.other_price),
+    }
+  })
 }
 
 pub spec fn limit_for(answers: Answers) -> Cents? {

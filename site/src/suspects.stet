@@ -6,10 +6,13 @@ import ./cutaway { Cutaway }
 import ./money { Cents }
 import ./owner
 import ./quote { Choice }
+import ./report
 import ./words
 
 pub data Line { id: FaultId, name: Text, chance: Int, bill: Int, limit: Cents?, choice: Text }
 pub Line is fields.Fields
+
+live rows = report.fault_rows(owner.given)
 
 live lines = List.filled_by(fault_count, id => {
   suspect = owner.situation.suspects[id]
@@ -18,8 +21,8 @@ live lines = List.filled_by(fault_count, id => {
     name: owner.sheet.faults[id].name,
     chance: suspect.chance,
     bill: suspect.bill,
-    limit: owner.situation.limit(suspect),
-    choice: label(owner.situation.reply(suspect)),
+    limit: @rows[id].limit,
+    choice: label(@rows[id].reply),
   }
 })
 
@@ -64,10 +67,7 @@ view Cell(line: Line, field: Str) {
       if line.bill == 0 { "Covered" } else { {money.short(line.bill)} }
     </span>
     "limit" => <span class="limit">{line.limit.map(cents => money.exact(cents)) else "None"}</span>
-    else => {
-      choice = owner.situation.reply(owner.situation.suspects[line.id])
-      <span class="toned {words.choice_tone(choice)}">{line.choice}</span>
-    }
+    else => <span class="toned {words.choice_tone(@rows[line.id].reply)}">{line.choice}</span>
   }
 }
 

@@ -1,5 +1,8 @@
 import test_tabs { css, open_tab }
-import ./steps { open_with_finding, open_worked_example, part_field, reply, text }
+import ./steps {
+  open_with_finding, open_with_two_prices, open_worked_example, other_field, part_field,
+  quote_field, reply, text,
+}
 
 with test_tabs
 
@@ -112,4 +115,45 @@ test "no figure or reply is cut short, even on a small phone" {
       }
     }
   }
+}
+
+const named_row = ".odds tbody tr:first-child :is(.fault, .limit, .toned)"
+
+test "only the named fault's row follows the other repairer's price" {
+  tab = open_with_two_prices("Drive belt", "120")
+  expect text(tab, named_row) == "Drive belt | $70.00 | Fit it yourself"
+  tab.type(other_field, "60")
+  expect text(tab, ".odds .letter") == "C | A | B | D | E | F"
+  expect text(tab, ".odds .limit") == "$60.00 | $110.50 | $94.50 | $413.30 | $413.30 | $413.30"
+  expect text(tab, ".odds .toned")
+    == "Other repairer | Fit it yourself | Fit it yourself | Repair | Repair | Replace"
+  expect text(tab, ".odds .tone-elsewhere") == "Other repairer"
+}
+
+test "with no fault named, no row follows the quote or the other price" {
+  tab = open_with_two_prices("Not sure, or something else", "60")
+  expect text(tab, "#advice, #limit") == "Use the other repairer | $60.00"
+  expect text(tab, ".odds .limit") == "$110.50 | $413.30 | $413.30 | $413.30 | $94.50 | $70.00"
+  expect text(tab, ".odds .toned")
+    == "Fit it yourself | Repair | Repair | Replace | Fit it yourself | Fit it yourself"
+}
+
+test "the named fault's row replies to the quote, or to its usual bill until there is one" {
+  tab = open_with_finding("Drive belt")
+  expect text(tab, named_row) == "Drive belt | $159.00 | Repair"
+  tab.type(quote_field, "480")
+  expect text(tab, "#advice, {named_row}")
+    == "Fit the drive belt yourself | Drive belt | $159.00 | Fit it yourself"
+
+  // The usual bill is $150, which is over the limit that the other price sets.
+  tab.type(quote_field, "")
+  tab.type(other_field, "60")
+  expect text(tab, named_row) == "Drive belt | $149.00 | Other repairer"
+  tab.type(quote_field, "149")
+  expect text(tab, "#advice, {named_row}") == "Accept the quote | Drive belt | $149.00 | Repair"
+
+  tab.type(other_field, "")
+  tab.type(quote_field, "480")
+  tab.type("Age", "12")
+  expect text(tab, "#advice, {named_row}") == "Replace it now | Drive belt | $109.31 | Replace"
 }
