@@ -65,6 +65,9 @@ main section h2 { font-size: 1.45rem; }
 .toned { color: var(--tone); font-weight: 600; }
 .cards { display: grid; grid-template-columns: repeat(auto-fit, minmax(15rem, 1fr)); gap: 1rem; }
 
+/* Four cards go two by two, so that the last isn't left alone under a row of three. */
+.cards:has(> :nth-child(4)) { grid-template-columns: repeat(auto-fit, minmax(max(15rem, 40%), 1fr)); }
+
 /* A chart's drawing stretches to fit. Its labels are laid over it, so that they keep their size. */
 .charts { display: grid; grid-template-columns: repeat(auto-fit, minmax(min(22rem, 100%), 1fr)); gap: 1.75rem 1rem; }
 .charts section { grid-template-rows: auto 1fr; }

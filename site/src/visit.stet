@@ -21,6 +21,9 @@ pub view QuoteVerdict() {
       is_optional={true}
       on.enter={owner.answer(it => it.quote = value)}
     />
+    if owner.given.quote is some(quoted) and owner.limit is some(limit) {
+      <p id="gap"><strong>{gap(quoted, limit)}</strong></p>
+    }
     <MoneyField
       key={owner.given.finding}
       label="Another repairer's price"
@@ -29,9 +32,6 @@ pub view QuoteVerdict() {
       is_optional={true}
       on.enter={owner.answer(it => it.other_price = value)}
     />
-    if owner.given.quote is some(quoted) and owner.limit is some(limit) {
-      <p id="gap"><strong>{gap(quoted, limit)}</strong></p>
-    }
     <UsualBill/>
     <p id="sunk">{fee_remark(owner.situation.fee)}</p>
   </Verdict>

@@ -370,3 +370,19 @@ test "another price that can't be read goes with its finding too" {
   tab.type(finding_field, each("Drain pump", "Not sure, or something else"))
   expect tab.value(other_field) == "" and text(tab, ".money small") == ""
 }
+
+test "four cards go two by two, or one below another on a phone, and nothing is cut off" {
+  set_time_limit(120s)
+  tab = open_with_two_prices("Drive belt", "60")
+  tab.type(quote_field, "9,999,999.99")
+  for (width, rows) in [(320, 4), (375, 4), (650, 2), (1000, 2), (1024, 2), (1280, 2), (1920, 2)] {
+    tab.resize(width, 800)
+    cards = [1, 2, 3, 4].map(place => css(".path:nth-child({place})"))
+    tops = cards.map(card => tab.bounding_box(card).y)
+    expect tops.all(top => tops.count(other => other == top) == 4 / rows)
+    expect cards.all(card => not tab.overflows_horizontally(card))
+    expect not tab.overflows_horizontally(css("html"))
+    expect not tab.overflows_horizontally(css(".odds"))
+    expect not tab.overflows_horizontally(css(".odds tbody tr:first-child > :last-child"))
+  }
+}
