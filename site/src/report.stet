@@ -244,6 +244,54 @@ pub proof fn a_finding_waits_for_the_visit(answers: Answers) {
   claim Report(answers) == Report(unnamed)
 }
 
+// So does another repairer's price. The charts and the fees are worked out from the situation.
+pub proof fn another_price_waits_for_the_visit(answers: Answers) {
+  require not answers.is_fee_paid
+
+  spec emptied = Answers { ..answers, other_price: none }
+  claim situation_of(answers) == situation_of(emptied)
+  claim Report(answers) == Report(emptied)
+  claim fault_rows(answers) == fault_rows(emptied)
+}
+
+// With no other price, a quote is weighed against replacing and any fitting, and nothing else.
+pub proof fn an_empty_price_counts_for_nothing(answers: Answers) {
+  require answers.other_price is none
+
+  spec futures = situation_of(answers).futures
+  spec fitting = fitting_of(answers)
+  spec saving = min(futures.replace, fitting?.cost else futures.replace) - futures.keep
+  spec credit = if answers.is_fee_credited { answers.fee } else { 0 }
+  claim if limit_for(answers) is some(limit) {
+    saving >= 0 and limit == saving + credit
+  } else {
+    saving < 0
+  }
+
+  claim if answers.is_fee_paid and answers.quote is not none {
+    Report(answers).cards.size == if fitting is none { 2 } else { 3 }
+  }
+}
+
+// Asking another repairer adds a last card, which no fee or credit makes cheaper. It changes no
+// other card's cost, and never makes her accept a quote that she'd have refused.
+pub proof fn another_price_only_adds_a_card(answers: Answers, price: Cents) {
+  require answers.is_fee_paid and answers.quote is not none and answers.other_price is none
+
+  spec asked = Answers { ..answers, other_price: price }
+  spec before = Report(answers).cards
+  spec after = Report(asked).cards
+  claim after.size == before.size + 1
+  claim after[before.size].title == "Use the other repairer"
+  claim after[before.size].cost == price + situation_of(answers).futures.keep
+  claim every i, card in before { after[i].title == card.title and after[i].cost == card.cost }
+  claim if limit_for(asked) is some(lower) {
+    limit_for(answers) is some(limit) and lower <= limit
+  } else {
+    limit_for(answers) is none
+  }
+}
+
 // The answers once the technician has found this fault and quoted its usual bill, and before she
 // has asked anyone else.
 pub spec fn with_usual_quote(answers: Answers, fault: FaultId) -> Answers {
