@@ -7,8 +7,9 @@ quote to accept. **Its faults, odds and prices are made up.**
 
 Answer what you can, and watch the odds move on the blueprint. If you try the part in vain, say so.
 Once the technician has been, choose "I've paid for a diagnosis", say what was found and type the quote.
-If the part is an easy one, the page also weighs fitting it yourself. The link at the bottom shows
-the fault table and the assumptions. There's no server, and answers stay in your browser.
+If the part is an easy one, the page also weighs fitting it yourself, and if another repairer has given
+you a price, it weighs that too. The link at the bottom shows the fault table and the assumptions.
+There's no server, and answers stay in your browser.
 
 It's written in Stet, whose pages are experimental. You need Node 22.15 or later, and Chromium for a
 few of the tests.
@@ -33,21 +34,25 @@ holds the verdict's title, the limit's text, and each card's title, cost and rib
 - **The advised path has the lowest expected cost among those shown,** both exactly and when rounded
   to the cent. Whenever there are cards, just one has the "Best bet" ribbon. It's the one that the
   verdict names, and no card costs less. A part or a diagnosis is advised only if it beats replacing
-  (advice.stet). For a quote, with any finding, the advice is the cheapest of accepting it, replacing
-  and any fitting that's on offer (quote.stet).
+  (advice.stet). For a quote, with any finding, the advice is the cheapest of accepting it, replacing,
+  any fitting that's on offer and any other repairer (quote.stet).
 - **A fee already paid never counts in favor of repairing, unless it's credited.** The fee has no
   part in the odds, the bills, or the costs of keeping and replacing (advice.stet). If it isn't
   credited, the report after the visit is that of a free one, with any finding. If it is, it counts as
-  that much off the quote and no more. Neither a credit nor a cheap part saves a machine that costs
-  more to keep than to replace (quote.stet).
+  that much off the quote and no more. No credit, cheap part or cheap repairer saves a machine that
+  costs more to keep than to replace (quote.stet).
 - **A quote one cent above the limit changes the advice.** Every quote up to the limit is accepted,
   and every one above it is refused. If the limit is "None", all are refused. That holds with any
-  finding. The big limit before the visit is the one after it if no fault is named, and a fault's own
-  limit is the one once it's named, at the table's part price. The limit's text reads back as the same
-  cents, with or without its dollar sign and its commas (money.stet).
+  finding and any other price. While there's no other price, the big limit before the visit is the one
+  after it if no fault is named, and a fault's own limit is the one once it's named, at the table's
+  part price. The limit's text reads back as the same cents, with or without its dollar sign and its
+  commas (money.stet).
 - **A diagnosis costs what the page will later advise.** To the nearest cent, its card shows the fee
   plus each fault's odds times the best bet's cost after the visit, given that finding, its usual bill
-  as the quote, and the table's part price (report.stet).
+  as the quote, the table's part price and no other repairer (report.stet).
+- **Another repairer's price counts only once it's typed, and only after the visit.** With the field
+  empty, the cards and the limit weigh a quote against replacing and any fitting, and nothing else.
+  Under "Nobody has looked yet", the price changes neither the report nor the fault table (report.stet).
 
 ## What else is proved
 
@@ -57,8 +62,13 @@ holds the verdict's title, the limit's text, and each card's title, cost and rib
   the bill is within that fault's limit. Expected costs are right to the nearest cent (plans.stet).
 - **Fitting the part that was found** is offered just when it's an easy one that you would fit and
   haven't tried, at the price that you typed or else the table's (advice.stet). Its cost is the
-  average of its two endings, rounded with halves up (fitting.stet). Ties go to the quote, then to
-  replacing (quote.stet).
+  average of its two endings, rounded with halves up (fitting.stet).
+- **The other repairer's card** comes last, and costs that price plus the years after, whatever the
+  fee or its credit. The price changes no other card's cost, and never raises the limit (report.stet).
+  It's emptied when the finding changes (answers.stet).
+- **Ties between replies** go to the quote, then to the other repairer, then to replacing (quote.stet).
+- **A named fault's row** has the big limit and, once there's a quote, the verdict's reply. No other
+  row follows the quote or the other price (report.stet). The words for a row's reply are only tested.
 - **A named fault stands at 100%** after the visit (odds.stet). Before it, neither the finding nor its
   part's price changes the odds or the report (report.stet).
 - **Which paths are shown.** Before the visit, replacing and diagnosing always are. If there's any
@@ -88,7 +98,7 @@ holds the verdict's title, the limit's text, and each card's title, cost and rib
   report, and others copy the limit from the page into the quote's field.
 - The sentences around the verdict, including the ranges of fees, the distance from the usual bill and
   the warning of lower limits. Also the chance and cost of each ending on a card, the warning about
-  the warranty, "Where the limit comes from", the tables, the chart and the map.
+  the warranty, "Where the limit comes from", the rest of the tables, the chart and the map.
 - Other ways of typing an amount, the fields and controls, "I fitted it, and it didn't help", and saving.
 
 ## What's checked at run time
