@@ -28,64 +28,79 @@ few of the tests.
 
 ## The rules that must always hold
 
-These are proved for all the answers that the page allows. They reach as far as the `Report`, which
-holds the verdict's title, the limit's text, and each card's title, cost and ribbon (report.stet).
+These are proved for all the answers that the page allows. Every proof, here and in the next section,
+has the same two gaps:
+
+- It takes each fault's odds, and the costs of keeping and replacing the machine, as given. That
+  those are the right figures is only tested.
+- It covers what the page works out, such as the verdict, the limit and each card's cost. Taking your
+  answers from the controls, saving them and drawing the results are only tested.
+
+The rules:
 
 - **The advised path has the lowest expected cost among those shown,** both exactly and when rounded
   to the cent. Whenever there are cards, just one has the "Best bet" ribbon. It's the one that the
-  verdict names, and no card costs less. A part or a diagnosis is advised only if it beats replacing
-  (advice.stet). For a quote, with any finding, the advice is the cheapest of accepting it, replacing,
-  any fitting that's on offer and any other repairer (quote.stet).
-- **A fee already paid never counts in favor of repairing, unless it's credited.** The fee has no
-  part in the odds, the bills, or the costs of keeping and replacing (advice.stet). If it isn't
-  credited, the report after the visit is that of a free one, with any finding. If it is, it counts as
-  that much off the quote and no more. No credit, cheap part or cheap repairer saves a machine that
-  costs more to keep than to replace (quote.stet).
+  verdict names, and no card costs less. A part or a diagnosis is advised only if it beats replacing.
+  Once there's a quote, the advice is the cheapest of accepting it, replacing, any fitting that's on
+  offer and any other repairer (advice.stet, quote.stet, report.stet).
+- **A fee already paid never counts in favor of repairing, unless it's credited.** The fee doesn't
+  change the odds, the bills, or the costs of keeping and replacing. If it isn't credited, the verdict,
+  the limit and the cards after the visit are those of a free visit. If it is, it counts as that much
+  off the quote and no more. If a machine costs more to keep than to replace, no credit, cheap part or
+  cheap repairer saves it (advice.stet, quote.stet, report.stet).
 - **A quote one cent above the limit changes the advice.** Every quote up to the limit is accepted,
-  and every one above it is refused. If the limit is "None", all are refused. That holds with any
-  finding and any other price. While there's no other price, the big limit before the visit is the one
-  after it if no fault is named, and a fault's own limit is the one once it's named, at the table's
-  part price. The limit's text reads back as the same cents, with or without its dollar sign and its
-  commas (money.stet).
+  and every one above it is refused, with any finding and any other repairer's price. If the limit is
+  "None", all are refused. The limit reads back as the same amount if you copy it, with or without its
+  dollar sign and commas (quote.stet, money.stet).
+- **The limits that you see before the visit still hold after it,** unless you've typed another
+  repairer's price or your own price for the part. If no fault is named, the big limit holds. If one
+  is, that fault's limit in the table does (report.stet).
 - **A diagnosis costs what the page will later advise.** To the nearest cent, its card shows the fee
-  plus each fault's odds times the best bet's cost after the visit, given that finding, its usual bill
-  as the quote, the table's part price and no other repairer (report.stet).
+  plus the cost of the best bet after the visit, averaged over the faults by their odds. That supposes
+  that you're quoted the fault's usual bill, that its part costs what the table says, and that you ask
+  no other repairer (report.stet).
 - **Another repairer's price counts only once it's typed, and only after the visit.** With the field
-  empty, the cards and the limit weigh a quote against replacing and any fitting, and nothing else.
-  Under "Nobody has looked yet", the price changes neither the report nor the fault table (report.stet).
+  empty, a quote is weighed against replacing and any fitting, and nothing else. Under "Nobody has
+  looked yet", the price doesn't change the verdict, the limit, the cards or the fault table (report.stet).
 
 ## What else is proved
 
-- **What each path costs.** A diagnosis counts the fee, and then the cheapest of repairing, replacing
-  and fitting, for each fault by its odds. A part counts its price whether or not it helps. A repair
-  after it is at the full bill, and that part isn't fitted again. A call's quote is accepted just when
-  the bill is within that fault's limit. Expected costs are right to the nearest cent (plans.stet).
-- **Fitting the part that was found** is offered just when it's an easy one that you would fit and
-  haven't tried, at the price that you typed or else the table's (advice.stet). Its cost is the
-  average of its two endings, rounded with halves up (fitting.stet).
+- **What each path costs,** to the nearest cent. A diagnosis costs the fee, and then the cheapest of
+  repairing, replacing and fitting, for each fault by its odds. It counts on a repair just when the
+  usual bill is within that fault's limit. Trying a part costs its price whether or not it helps. If
+  it doesn't, a repair has no warranty, and that part isn't fitted again (plans.stet).
+- **Fitting the part that was found** is offered just when it's an easy one that you would fit, and
+  isn't the latest that you tried in vain. The part costs what you typed, or else the table's price.
+  The cost of fitting weighs working and failing by their chances, and is rounded to the cent with
+  halves up (advice.stet, fitting.stet).
 - **The other repairer's card** comes last, and costs that price plus the years after, whatever the
-  fee or its credit. The price changes no other card's cost, and never raises the limit (report.stet).
-  It's emptied when the finding changes (answers.stet).
-- **Ties between replies** go to the quote, then to the other repairer, then to replacing (quote.stet).
-- **A named fault's row** has the big limit and, once there's a quote, the verdict's reply. No other
-  row follows the quote or the other price (report.stet). The words for a row's reply are only tested.
-- **A named fault stands at 100%** after the visit (odds.stet). Before it, neither the finding nor its
-  part's price changes the odds or the report (report.stet).
+  fee or its credit. The price changes no other card's cost, and never raises the limit. It's emptied
+  when the finding changes (report.stet, answers.stet).
+- **Ties after the visit** go to the quote, then to the other repairer, then to replacing, and last to
+  fitting (quote.stet).
+- **A named fault's row** in the table has the big limit and, once there's a quote, agrees with the
+  verdict. No other row follows the quote or the other repairer's price (report.stet). The words under
+  "If so" are only tested.
+- **A named fault stands at 100%** after the visit. Before it, neither the finding nor its part's price
+  changes the odds, the verdict, the limit or the cards (odds.stet, report.stet).
 - **Which paths are shown.** Before the visit, replacing and diagnosing always are. If there's any
-  part to try, so is the best one, with its best fallback. No other part on offer, with either
-  fallback, is cheaper than the advised path (advice.stet).
-- **The bills and the parts** are the table's, less what a warranty covers. An easy part can be tried
-  without a diagnosis unless you'd rather not, or have tried one (advice.stet).
-- **The fees that a diagnosis is worth.** It's advised at every fee in the ranges that are found, and
-  at no other fee that can be typed (fees.stet).
-- **The odds add up to exactly 100%,** among the faults and among each path's outcomes. A path's
-  spending ends at its expected cost (odds.stet, report.stet, spending.stet).
-- **No appliance's answers are lost** by turning to another. Replacing one's hands them back, and
-  leaves the others' alone (notebook.stet). That Undo then offers them is only tested.
-- **All allowed answers get a result.** The odds and costs stay within their bounds. Working out the
-  report, the fees and the yearly spending always ends, and never panics or overflows. The same goes
-  for reading an amount, and writing one to the cent. `stet prove` counts some helpers' claims as "for
-  calls that return", and this shows that those calls do.
+  part to try, so is the best one, with the best next step if it fails. No part that's left out would
+  be cheaper than the advised path (advice.stet).
+- **The usual bills** are the table's, less what a warranty covers. It covers nothing once you've tried
+  a part. An easy part can be tried without a diagnosis, at the table's price, unless you'd rather not
+  or have already tried one (advice.stet).
+- **The fees that a diagnosis is worth.** The page works out ranges of fees. A diagnosis is advised at
+  every fee in them, and at no other (fees.stet). The sentence that states them is only tested.
+- **The odds add up to exactly 100%,** among the faults and among each path's endings (odds.stet,
+  plans.stet).
+- **The chart's last point** for a path is the cost on its card (spending.stet). The years before it
+  are only tested.
+- **No appliance's answers are lost** by turning to another, or by starting another over
+  (notebook.stet). That Undo brings back the ones that you cleared is only tested.
+- **All allowed answers get a result.** Working out the verdict, the limits, the cards' costs, the fees
+  and the yearly spending always ends, and never crashes or overflows. The same goes for reading an
+  amount, and writing one to the cent. `stet prove` counts some helpers' claims as "for calls that
+  return", and this shows that those calls do.
 
 ## What's only tested
 
@@ -94,8 +109,8 @@ holds the verdict's title, the limit's text, and each card's title, cost and rib
   with a month-by-month model, and the advised cost with a separate decision tree. And, but for
   rounding, a repair never saves more than a new machine's price, and saves just that at age 0 with
   no earlier repairs.
-- That the views draw the report, since no claim can cover a view. A test reads back each kind of
-  report, and others copy the limit from the page into the quote's field.
+- That the page draws what it has worked out, since no claim can cover a view. A test reads back each
+  kind of verdict, and others copy the limit from the page into the quote's field.
 - The sentences around the verdict, including the ranges of fees, the distance from the usual bill and
   the warning of lower limits. Also the chance and cost of each ending on a card, the warning about
   the warranty, "Where the limit comes from", the rest of the tables, the chart and the map.
