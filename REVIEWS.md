@@ -46,3 +46,60 @@ from the fresh washer after the visit, with a quote of $480.
 
 I also tried README.md's open question. The page does as it says, and I'd keep it, since the second
 firm never had the fee.
+
+## 2027-01-08, at 30b0333
+
+I looked where the review above didn't, and found one new bug, on phones. No cost or limit broke
+README.md's rules. The wrong notice after a second Undo is still there.
+
+### What I tried
+
+All of it was on the released page, in Chromium.
+
+- On 900 sets of answers, every year of the chart (12,683 points, drawn and in the legend) and the table
+  under "Where the limit comes from", against a model of my own. Also the sums in that section's
+  sentences, the margin, and the quote's distance from the limit and from the usual bill.
+- Changing just the age or the earlier repairs, at every age and stay, to see which way the limit goes.
+  I searched with my model, and confirmed the cases below on the page.
+- Typing key by key, editing the middle of an amount, Ctrl+Z, pasted and full-width text, and the
+  keyboard alone. Also Undo from another appliance, and its ten seconds.
+- A tab of the previous version left open beside this one, a restart of the browser, and Back with no
+  cached page. Nothing saved was lost, and the old tab said that it couldn't save.
+- Scrolling by touch, dark mode, forced colors, very short windows, and the assumptions on a phone.
+  With the processor slowed six times, a slider's step took under 0.2 seconds.
+
+### Bugs
+
+1. **On a phone, scrolling from a slider changes that answer, and saves it.**
+   - Input: open the fresh washer on a touch screen 390 pixels wide. Put a finger on the track of
+     "Age", about 70% of the way along and well away from its knob, and swipe straight up.
+   - Right answer: the page scrolls and the age stays 6, since she only meant to reach the next question.
+   - What it did: the page scrolled, and the age became 22. The advice went from "Pay for a diagnosis"
+     to "Replace it now", and the limit from $502.30 to "None", with no notice or Undo. The same swipe
+     took the stay from 5 years to 15, and electricity from 18¢ to 58¢. All three sliders span the
+     screen, and lie on the way down to the verdict.
+   - I saw this with Chromium's emulated touch, and had no real phone. A bare slider does the same there.
+
+### For the owner to decide
+
+These follow README.md or the page's assumptions, so they aren't bugs, but each could cost a user money.
+
+1. **With "Leave it", a machine in worse shape can be worth a dearer repair.** Take the fridge at age 9,
+   with a stay of 11 years, "Leave it" and a quote of $260. The advice is "Replace it now", and the limit
+   is $245.53. Tick the compressor under "Repaired before". The life left falls from 6.5 years to 5.8,
+   yet the advice is "Accept the quote", with a limit of $266.26. Age does it too: with that tick and a
+   stay of 8, the limit is "None" at age 13 and $114.38 at 14. A mended machine is always run until it
+   dies, so dying sooner can count in its favor. Should a shorter life ever raise the limit?
+2. **The two ways to say that a part didn't help give opposite advice.** Take the fresh washer after
+   the visit, with the belt found and a quote of $480.
+   - Press "I fitted it, and it didn't help", and type $480 again. The advice is "Replace it now", with
+     a limit of $413.30.
+   - Or choose the belt under "A part you've tried in vain". The credit stays, so the advice is "Accept
+     the quote", with a limit of $502.30. Any other repairer's price stays too, and so does a $0 quote
+     under a full warranty, with no word on that tab that the warranty is now void.
+   - Until a quote is typed there's no button, so the list is the only way. Should it do the same when
+     it names the part that was found?
+3. **"Take it along" stops counting electricity at the move, though she keeps the machine.** Take the
+   dryer at age 10, with "Take it along" and a quote of $250. With a stay of 1 year it's accepted, against
+   a limit of $311.43. With a stay of 5 it's refused, against $162.52. She runs the same dryer for the
+   same years either way. SPEC.md counts only the stay, but should the page warn of this?
