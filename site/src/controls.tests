@@ -1,4 +1,4 @@
-import test_tabs
+import test_tabs { BrowserTab, open_blank_tab }
 import ./steps { open_worked_example, text }
 
 with test_tabs
@@ -33,4 +33,44 @@ test "a mistyped price doesn't follow another tab to a different appliance" {
   other.type("A new one, installed", "2000")
   tab.type("A new one, installed", "oop")
   expect text(tab, ".money small").ends_with("Still using $2,000.")
+}
+
+fn open_on_phone() -> BrowserTab {
+  tab = open_blank_tab()
+  tab.add_touch_screen()
+  tab.resize(390, 800)
+  tab.visit("/")
+  tab
+}
+
+const sliders: List<Text> = ["Age", "You expect to stay", "Electricity"]
+
+test "a swipe up from a slider's track scrolls the page, and changes no answer" {
+  set_time_limit(120s)
+  tab = open_on_phone()
+  for slider in sliders {
+    x = tab.bounding_box(slider).width * 0.7
+    tab.finger_down(slider, x, 8.0)
+    top = tab.bounding_box(slider).y
+    tab.finger_move(slider, x, -192.0)
+    tab.finger_up()
+    expect tab.bounding_box(slider).y < top - 100.0
+    expect sliders.map(it => tab.value(it)) == ["6", "5", "18"]
+  }
+
+  tab.reload()
+  expect sliders.map(it => tab.value(it)) == ["6", "5", "18"]
+  expect text(tab, "#advice, #limit") == "Pay for a diagnosis | $502.30"
+}
+
+test "a finger drags a knob, and the answer follows before it's lifted" {
+  set_time_limit(120s)
+  tab = open_on_phone()
+  width = tab.bounding_box("Age").width
+  tab.finger_down("Age", width * 0.2, 8.0)
+  tab.finger_move("Age", width * 0.5, 8.0)
+  expect tab.attribute("Age", "aria-valuetext") == "15 years"
+  tab.finger_up()
+  tab.reload()
+  expect tab.value("Age") == "15"
 }
