@@ -1,4 +1,4 @@
-import test_tabs { BrowserTab, open_blank_tab }
+import test_tabs { BoundingBox, BrowserTab, css, open_blank_tab }
 import ./steps { open_worked_example, text }
 
 with test_tabs
@@ -73,4 +73,53 @@ test "a finger drags a knob, and the answer follows before it's lifted" {
   tab.finger_up()
   tab.reload()
   expect tab.value("Age") == "15"
+}
+
+// The points that a finger passes, from where it lands. The last swipe sets off sideways.
+const swipes: List<List<(F64, F64)>> = [
+  [(0.0, -80.0)],
+  [(30.0, 70.0)],
+  [(-9.0, 0.0), (-9.0, -80.0), (30.0, -90.0)],
+]
+
+// Where each match is on the page, however far that's scrolled.
+fn places(tab: BrowserTab, selector: Str) -> List<BoundingBox> {
+  top = tab.bounding_box(css("html")).y
+  tab.bounding_boxes(css(selector)).map(box => BoundingBox { ..box, y: box.y - top })
+}
+
+// The page moves, and nothing is saved or shown differently, even while the finger is down.
+fn expect_only_to_scroll(tab: BrowserTab, place: BoundingBox, along: F64, swipe: [(F64, F64)]) {
+  page = css("html")
+  (x, y) = (place.x + place.width * along, place.y + place.height / 2.0)
+  (saved, shown) = (tab.stored(:local, "notebook"), tab.screen())
+  tab.scroll_by(page, 0.0, tab.bounding_box(page).y + y - 400.0)
+  top = tab.bounding_box(page).y
+
+  tab.finger_down(page, x, y)
+  expect tab.stored(:local, "notebook") == saved
+  for (across, down) in swipe { tab.finger_move(page, x + across, y + down) }
+  tab.finger_up()
+  expect tab.bounding_box(page).y != top
+  expect tab.stored(:local, "notebook") == saved and tab.screen() == shown
+}
+
+test "no swipe that scrolls changes anything, wherever on a slider it starts" {
+  set_time_limit(120s)
+  tab = open_on_phone()
+  swipe = each(swipes)
+  for place in places(tab, "[type=range]") {
+    // The two in the middle are on an answer's knob, but off its center.
+    for along in [0.02, 0.2, 0.25, 0.7] { expect_only_to_scroll(tab, place, along, swipe) }
+  }
+}
+
+test "nor does one that starts on any other control, before the visit or after it" {
+  set_time_limit(120s)
+  tab = open_on_phone()
+  tab.click(each("Nobody has looked yet", "I've paid for a diagnosis"))
+  for place in places(tab, "input, select, button, .plot") {
+    // The top of the page can only be scrolled away from, and so can its end.
+    expect_only_to_scroll(tab, place, 0.7, if place.y < 800.0 { swipes[0] } else { swipes[1] })
+  }
 }
