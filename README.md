@@ -63,6 +63,10 @@ The rules:
   empty, a quote is weighed against replacing and any fitting, and nothing else. Under "Nobody has
   looked yet", the price doesn't change the verdict, the limit, the cards or the fault table (report.stet).
 
+One more must always hold. It's about the browser, so it's only tested, in Chromium's emulated touch:
+
+- **Scrolling never changes an answer,** whichever control the swipe starts on (controls.tests).
+
 ## What else is proved
 
 - **What each path costs,** to the nearest cent. A diagnosis costs the fee, and then the cheapest of
@@ -159,6 +163,8 @@ axis keep their guards on indexes and sums.
   none if it's left. So a cost can be below zero.
 - Any machine, mended or new, lasts from half to one and a half times as long as expected. If it
   dies during the stay, another is bought at the full price.
+- A finger moves a slider only by dragging it sideways. A tap on the track does nothing, and a drag
+  that's interrupted, as by a call, is taken back.
 - Ages run to 30 years, stays from 1 to 20, electricity to 80¢ a kWh, and prices to $99,999.99.
 - An amount has at most two digits after its point, and commas only between its thousands.
 - A price that can't be read goes back to what it was before the edit, and the page says so. A

@@ -30,7 +30,19 @@ pub view Choices<T: Equal + Owned + Copy>(
   </div>
 }
 
+// What a finger on a slider is doing.
+type Finger = lifted | landed | dragging(from: Int) | scrolling
+
+// A browser moves the knob to a finger as it lands, before it knows whether the finger is there to
+// scroll. So only a drag counts, and it's taken back if the browser then turns it into a scroll.
 pub view Slider(label: Str, reading: Str, low: Int, high: Int, number: Int, on.slide: Int) {
+  var finger = Finger.lifted
+
+  fn yield_to_scroll() {
+    if @finger is :dragging(from) and from != number { on.slide(from) }
+    if @finger != :lifted { @finger = :scrolling }
+  }
+
   <label class="slider">
     <span>{label}</span>
     <strong>{reading}</strong>
@@ -41,7 +53,12 @@ pub view Slider(label: Str, reading: Str, low: Int, high: Int, number: Int, on.s
       min={low}
       max={high}
       value={number}
-      on.input={on.slide(value)}
+      on.input={if @finger is :lifted | :dragging(_) { on.slide(value) }}
+      on.touchstart={@finger = :landed}
+      on.touchmove={if @finger == :landed { @finger = :dragging(number) }}
+      on.pointercancel={yield_to_scroll()}
+      on.touchend={@finger = :lifted}
+      on.touchcancel={@finger = :lifted}
     />
   </label>
 }

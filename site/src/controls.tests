@@ -93,7 +93,10 @@ fn expect_only_to_scroll(tab: BrowserTab, place: BoundingBox, along: F64, swipe:
   page = css("html")
   (x, y) = (place.x + place.width * along, place.y + place.height / 2.0)
   (saved, shown) = (tab.stored(:local, "notebook"), tab.screen())
-  tab.scroll_by(page, 0.0, tab.bounding_box(page).y + y - 400.0)
+
+  // This brings the place into sight, and leaves some of the page below to scroll to.
+  whole = tab.bounding_box(page)
+  tab.scroll_by(page, 0.0, whole.y + min(y - 400.0, whole.height - 810.0))
   top = tab.bounding_box(page).y
 
   tab.finger_down(page, x, y)
@@ -117,9 +120,42 @@ test "no swipe that scrolls changes anything, wherever on a slider it starts" {
 test "nor does one that starts on any other control, before the visit or after it" {
   set_time_limit(120s)
   tab = open_on_phone()
-  tab.click(each("Nobody has looked yet", "I've paid for a diagnosis"))
-  for place in places(tab, "input, select, button, .plot") {
-    // The top of the page can only be scrolled away from, and so can its end.
-    expect_only_to_scroll(tab, place, 0.7, if place.y < 800.0 { swipes[0] } else { swipes[1] })
+  (stage, area) = each(
+    ("Nobody has looked yet", "aside"),
+    ("Nobody has looked yet", "main"),
+    ("I've paid for a diagnosis", "main"),
+  )
+  tab.click(stage)
+
+  // One button stands for its row of radio buttons.
+  for place in places(tab, "{area} :is(input, select, button, .plot):not(.options label + * *)") {
+    expect_only_to_scroll(tab, place, 0.7, swipes[0])
   }
+}
+
+test "a tap on a slider's track changes nothing, and the mouse and the keys still work after it" {
+  set_time_limit(120s)
+  tab = open_on_phone()
+  tab.tap("Age")
+  expect tab.value("Age") == "6"
+  tab.press_in("Age", "right")
+  expect tab.attribute("Age", "aria-valuetext") == "7 years"
+
+  tab.finger_down("Age", 200.0, 8.0)
+  tab.finger_move("Age", 200.0, -80.0)
+  tab.finger_up()
+  tab.click("Age")
+  expect tab.attribute("Age", "aria-valuetext") == "15 years"
+}
+
+test "a drag that the browser takes over is taken back" {
+  set_time_limit(120s)
+  tab = open_on_phone()
+  tab.finger_down("Age", 70.0, 8.0)
+  tab.finger_move("Age", 200.0, 8.0)
+  expect tab.value("Age") != "6"
+  tab.cancel_touch()
+  expect tab.value("Age") == "6"
+  tab.press_in("Age", "right")
+  expect tab.value("Age") == "7"
 }
