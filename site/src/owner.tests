@@ -1,6 +1,6 @@
 import json
 import test_tabs { BrowserTab, open_tab }
-import ./steps { open_worked_example, text }
+import ./steps { notices, open_worked_example, text }
 
 with test_tabs
 
@@ -66,6 +66,20 @@ test "an Undo doesn't lose the answers that were given after starting over" {
   expect tab.is_visible("The washing machine's earlier answers replaced the newer ones.")
   tab.click("Undo")
   expect tab.value("Age") == "12" and tab.value("A new one, installed") == "700"
+}
+
+const went_back = "The washing machine's earlier answers replaced the newer ones."
+const went_forward = "The washing machine's newer answers are back."
+
+test "each Undo of an Undo says which answers she now has" {
+  tab = open_tab("/")
+  tab.type("Age", "3")
+  tab.click("Start over")
+  tab.type("Age", "12")
+  for (age, notice) in [("3", went_back), ("12", went_forward), ("3", went_back)] {
+    tab.click("Undo")
+    expect tab.value("Age") == age and notices(tab) == [notice]
+  }
 }
 
 // What's saved for each appliance.
