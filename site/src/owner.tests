@@ -1,5 +1,5 @@
 import json
-import test_tabs { BrowserTab, open_tab }
+import test_tabs { BrowserTab, css, open_tab }
 import ./steps { notices, open_worked_example, text }
 
 with test_tabs
@@ -76,9 +76,36 @@ test "each Undo of an Undo says which answers she now has" {
   tab.type("Age", "3")
   tab.click("Start over")
   tab.type("Age", "12")
-  for (age, notice) in [("3", went_back), ("12", went_forward), ("3", went_back)] {
+  for (years, notice) in [("3", went_back), ("12", went_forward), ("3", went_back)] {
     tab.click("Undo")
-    expect tab.value("Age") == age and notices(tab) == [notice]
+    expect tab.value("Age") == years and notices(tab) == [notice]
+  }
+}
+
+fn age(tab: BrowserTab) -> Int {
+  tab.value("Age").to_int() else panic("a slider holds a number")
+}
+
+test "in whatever order several Undos are pressed, each notice is true and nothing is lost" {
+  set_time_limit(120s)
+  tab = open_tab("/")
+
+  // She gives four sets of answers, and the newer has the higher age.
+  for version in 1..=4 {
+    if version > 1 { tab.click("Start over") }
+    newer = Answers { ..Answers(:washer), age: version, is_fee_paid: true }
+    tab.store(:local, "notebook", json.encode(Notebook { open: newer }))
+  }
+
+  for place in [each(0..3), each(0..3), each(0..3)] {
+    (before, pressed) = (age(tab), notices(tab)[place])
+    tab.click(css("[data-kind]:nth-child({place + 1}) button", text: "Undo"))
+    has_gone_forward = age(tab) > before
+    expect has_gone_forward == (pressed == went_back)
+    expect notices(tab).has(if has_gone_forward { went_forward } else { went_back })
+
+    // Each of the other three has its Undo, and only those that are newer are called so.
+    expect notices(tab).size == 3 and notices(tab).count(it => it == went_back) == 4 - age(tab)
   }
 }
 

@@ -3,7 +3,7 @@ import test_tabs { BrowserTab, css, open_tab }
 
 pub fn text(tab: BrowserTab, selector: Str) -> Text { tab.texts(css(selector)).join(" | ") }
 
-// What each notice says, oldest first.
+// What each notice says, newest first.
 pub fn notices(tab: BrowserTab) -> List<Text> {
   tab.texts(css("[data-kind]")).map(it => it.replace("Undo", "").replace("×", "").trim())
 }
