@@ -101,6 +101,9 @@ One more must always hold. It's about the browser, so it's only tested, in Chrom
   are only tested.
 - **No appliance's answers are lost** by turning to another, or by starting another over
   (notebook.stet). That Undo brings back the ones that you cleared is only tested.
+- **An Undo takes no other Undo away,** unless that would bring back the same answers, and answers
+  that it replaces get an Undo of their own, unless they're just what the undone change left
+  (history.stet). That the notices tell earlier answers from newer ones is only tested.
 - **All allowed answers get a result.** Working out the verdict, the limits, the cards' costs, the fees
   and the yearly spending always ends, and never crashes or overflows. The same goes for reading an
   amount, and writing one to the cent. `stet prove` counts some helpers' claims as "for calls that
@@ -170,7 +173,10 @@ axis keep their guards on indexes and sums.
 - A price that can't be read goes back to what it was before the edit, and the page says so. A
   quote or another repairer's price that can't be read counts as none.
 - Each appliance keeps its own answers. "Start over" clears only the open one's, and can be undone
-  for ten seconds. If the Undo replaces answers that were given since, it can be undone in its turn.
+  for ten seconds.
+- An Undo brings back all of that appliance's answers as they were. If it replaces answers that were
+  given since, it can be undone in its turn, and its notice says whether you now have the earlier or
+  the newer ones. So does any other notice that the Undo has overtaken.
 - All tabs show the same answers. A change in one clears anything half-typed in the others.
 - The figures behind the odds and the remaining life are in the page's "See the table and the assumptions".
 
@@ -179,8 +185,8 @@ axis keep their guards on indexes and sums.
 All of it is in site/src. The rules have no vars or views. `catalog` and `sheets` are the made-up
 table, `odds` and `outlook` turn `answers` into chances and costs, `fitting`, `quote`, `plans`,
 `advice` and `fees` decide, and `report` states the verdict. `lifespan`, `money`, `words`, `spending`
-and `notebook` are their helpers, and the longer lemmas are in site/src/proofs. `owner` is the state,
-and the rest are views.
+and `notebook` are their helpers, and the longer lemmas are in site/src/proofs. `history` keeps what
+can be undone, `owner` is the state, and the rest are views.
 
 The page uses Stet's look, data_table, tabs, dialog, toasts and icons. It leaves out tooltips, since
 the chart's figures are in its legend, for the year that a slider or the pointer picks. The

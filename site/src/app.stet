@@ -1,6 +1,6 @@
 import widgets/tabs
-import widgets/toasts
 import ./header { Header }
+import ./notices { Notices }
 import ./owner
 import ./paths { Paths }
 import ./questions { Questions }
@@ -17,7 +17,7 @@ view Page() {
     <Header/>
     <Questions/>
     <Findings/>
-    <toasts.ToastList/>
+    <Notices/>
   </div>
 }
 

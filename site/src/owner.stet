@@ -1,9 +1,9 @@
 // The page's state: what the owner has answered, and what follows from that.
 import storage
-import widgets/toasts
 import ./advice { advise, fitting_of, situation_of }
 import ./answers { Answers }
 import ./catalog { Appliance }
+import ./history { History, Offer }
 import ./notebook { Notebook }
 import ./quote
 import ./report { Report }
@@ -13,6 +13,8 @@ live notebook = storage.slot("notebook", Notebook {}, on.outside_change: @editio
 
 // This goes up whenever the answers are replaced all at once, here or by another tab.
 pub var edition = 0
+
+pub var undoable = History()
 
 pub live given = @notebook.value.open
 pub live sheet = @given.appliance.sheet()
@@ -29,18 +31,11 @@ pub fn turn_to(appliance: Appliance) {
   @edition += 1
 }
 
-pub action start_over() {
-  overlap if running
-
-  await change_with_undo(
-    Answers(@given.appliance),
-    "The {@given.appliance.noun}'s answers were cleared.",
-  )
+pub fn start_over() {
+  change_with_undo(Answers(@given.appliance), "The {@given.appliance.noun}'s answers were cleared.")
 }
 
-pub action give_up_fitting() {
-  overlap if running
-
+pub fn give_up_fitting() {
   part = words.found_part(@given)
   cleared = if @given.other_price is none {
     "The quote and its credit"
@@ -48,24 +43,23 @@ pub action give_up_fitting() {
     "The quote, its credit and the other repairer's price"
   }
 
-  await change_with_undo(
+  change_with_undo(
     @given.after_failed_fitting(),
     "The {part} now counts as tried. {cleared} were cleared.",
   )
 }
 
-// An Undo can be undone in its turn, if it replaced answers that were given meanwhile.
-fn change_with_undo(changed: Answers, first_notice: Text) {
-  var next = copy changed, notice = copy first_notice
-  loop {
-    replaced = swap_in(next)
-    if replaced == changed or replaced == next { return }
-    if not await toasts.show_with_button(notice, "Undo") { return }
-
-    next = replaced
-    notice = "The {changed.appliance.noun}'s earlier answers replaced the newer ones."
-  }
+fn change_with_undo(changed: Answers, notice: Text) {
+  replaced = swap_in(changed)
+  if replaced != changed { @undoable.record(replaced, changed, notice) }
 }
+
+pub fn undo(offer: Offer) {
+  replaced = swap_in(offer.answers)
+  @undoable.undo(offer, replaced)
+}
+
+pub fn forget(offer: Offer) { @undoable.forget(offer) }
 
 fn swap_in(answers: Answers) -> Answers {
   @edition += 1

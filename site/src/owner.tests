@@ -1,5 +1,5 @@
 import json
-import test_tabs { BrowserTab, css, open_tab }
+import test_tabs { BrowserTab, css, open_tab, wait }
 import ./steps { notices, open_worked_example, text }
 
 with test_tabs
@@ -107,6 +107,29 @@ test "in whatever order several Undos are pressed, each notice is true and nothi
     // Each of the other three has its Undo, and only those that are newer are called so.
     expect notices(tab).size == 3 and notices(tab).count(it => it == went_back) == 4 - age(tab)
   }
+}
+
+test "an Undo leaves another appliance's notice alone, and each runs out after ten seconds" {
+  tab = open_tab("/")
+  for appliance in ["Washer", "Fridge"] {
+    tab.click(appliance)
+    tab.type("Age", "3")
+    tab.click("Start over")
+    tab.type("Age", "12")
+  }
+
+  tab.click(css("[data-kind]:nth-child(2) button", text: "Undo"))
+  expect notices(tab) == [went_back, "The fridge's answers were cleared."]
+  tab.click("Washer")  // A notice's time starts again when the pointer leaves it.
+  wait(9s)
+  expect notices(tab).size == 2
+  wait(2s)
+  expect notices(tab).is_empty()
+
+  // One that has run out doesn't return with a later Undo.
+  tab.click("Start over")
+  tab.click("Undo")
+  expect tab.value("Age") == "3" and notices(tab).is_empty()
 }
 
 // What's saved for each appliance.
