@@ -30,6 +30,8 @@ pub const finding_field = "What did the technician find?"
 pub const part_field = "The part, if you buy it yourself"
 pub const quote_field = "The quote, after any warranty"
 pub const other_field = "Another repairer's price"
+pub const tried_field = "A part you've tried in vain"
+pub const credit_switch = "The fee is credited toward a repair"
 
 // The fresh washer, after the visit. Its stay costs $280.53 if it's mended and $693.83 if it's
 // replaced, and the $89 fee is credited.
