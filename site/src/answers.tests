@@ -1,5 +1,7 @@
 // What one answer does to the others, and what the page says of it.
-import test_tabs { BrowserTab }
+import json
+import test_tabs { BrowserTab, open_blank_tab }
+import ./notebook { Notebook }
 import ./steps {
   credit_switch, notices, open_with_finding, other_field, quote_field, text, tried_field,
 }
@@ -62,4 +64,57 @@ test "a free quote goes with the warranty, and either notice says that it's void
   expect notices(tab) == [
     "The drive belt now counts as tried, so the warranty is void. The quote and its credit were cleared.",
   ]
+}
+
+fn open_with(given: Answers) -> BrowserTab {
+  tab = open_blank_tab()
+  tab.store(:local, "notebook", json.encode(Notebook { open: given }))
+  tab.visit("/")
+  tab
+}
+
+fn saved(tab: BrowserTab) -> Answers {
+  stored = tab.stored(:local, "notebook") else panic("nothing was saved")
+  json.try_decode<Notebook>(stored)?.open else panic("it can't be read")
+}
+
+// There's a notice just if it's due, it names all that she lost and nothing else, and its Undo
+// brings everything back.
+fn expect_to_be_told(tab: BrowserTab, before: Answers, is_due: Bool) {
+  (after, said) = (saved(tab), notices(tab).join(" ").lower_ascii())
+  expect notices(tab).size == if is_due { 1 } else { 0 }
+  expect said.contains("the quote") == (before.quote != after.quote)
+  expect said.contains("other repairer's price") == (before.other_price != after.other_price)
+  expect said.contains("part's price") == (before.part_price != after.part_price)
+  expect said.contains("credit") == (before.is_fee_credited != after.is_fee_credited)
+  if not is_due { return }
+
+  had_warranty = before.warranty != :expired and before.tried is none
+  expect said.contains("warranty") == (had_warranty and after.tried is not none)
+  tab.click("Undo")
+  expect saved(tab) == before and notices(tab).is_empty()
+}
+
+test "however she says that the found part didn't help, no old offer outlasts it" (
+  drawn: Answers,
+  is_first_try: Bool,
+) {
+  set_time_limit(120s)
+  faults = drawn.appliance.sheet().faults
+  easy = List.filled_by(faults.size, id => id).filter(id => faults[id].is_easy)
+  found = easy[(drawn.finding else 0) % easy.size]
+  tried = if is_first_try or drawn.tried == found { none } else { drawn.tried }
+  before = Answers { ..drawn, is_fee_paid: true, finding: found, tried }
+  after = Answers { ..before, tried: found, quote: none, other_price: none, is_fee_credited: false }
+
+  tab = open_with(before)
+  tab.type(tried_field, faults[found].name)
+  expect saved(tab) == after
+  expect_to_be_told(tab, before, true)
+
+  if before.quote is not none and before.skill != :unwilling {
+    tab.click("I fitted it, and it didn't help")
+    expect saved(tab) == after
+    expect_to_be_told(tab, before, true)
+  }
 }
