@@ -144,7 +144,10 @@ axis keep their guards on indexes and sums.
 - The part's price can be typed after the visit. It returns to the table's when the finding changes,
   and doesn't change the usual bill.
 - "I fitted it, and it didn't help" makes that the part tried in vain, empties the quote and the
-  other repairer's price, and unticks the credit. It can be undone, like "Start over".
+  other repairer's price, and unticks the credit. Its notice names those that there were, and says so
+  if a running warranty is now void. It can be undone, like "Start over".
+- After the visit, choosing the found part under "A part you've tried in vain" does just what that
+  button does. Choosing another part, or choosing before the visit, only records it.
 - Only the latest part tried in vain is remembered. If the pump didn't help, and then nor did the
   belt, finding the pump offers it again.
 - The fault table gives each fault's own limit, even when no fault is named, and the best reply to its

@@ -66,6 +66,14 @@ test "a free quote goes with the warranty, and either notice says that it's void
   ]
 }
 
+test "the notice names only what there was to clear" {
+  tab = open_with_finding("Drive belt")
+  (has_credit, cleared) = each((true, " The fee's credit was cleared."), (false, ""))
+  if not has_credit { tab.click(credit_switch) }
+  tab.type(tried_field, "Drive belt")
+  expect notices(tab) == ["The drive belt now counts as tried.{cleared}"]
+}
+
 fn open_with(given: Answers) -> BrowserTab {
   tab = open_blank_tab()
   tab.store(:local, "notebook", json.encode(Notebook { open: given }))

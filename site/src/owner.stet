@@ -2,7 +2,7 @@
 import storage
 import ./advice { advise, fitting_of, situation_of }
 import ./answers { Answers }
-import ./catalog { Appliance }
+import ./catalog { Appliance, FaultId }
 import ./history { History, Offer }
 import ./notebook { Notebook }
 import ./quote
@@ -35,18 +35,18 @@ pub fn start_over() {
   change_with_undo(Answers(@given.appliance), "The {@given.appliance.noun}'s answers were cleared.")
 }
 
-pub fn give_up_fitting() {
-  part = words.found_part(@given)
-  cleared = if @given.other_price is none {
-    "The quote and its credit"
+// Naming the part that the technician found is one more way to say that fitting it didn't help.
+pub fn set_tried(part: FaultId?) {
+  if part is not none and part == @given.known_fault() {
+    give_up_fitting()
   } else {
-    "The quote, its credit and the other repairer's price"
+    answer(it => it.tried = part)
   }
+}
 
-  change_with_undo(
-    @given.after_failed_fitting(),
-    "The {part} now counts as tried. {cleared} were cleared.",
-  )
+pub fn give_up_fitting() {
+  after = @given.after_failed_fitting()
+  change_with_undo(after, words.failed_fitting(@given, after))
 }
 
 fn change_with_undo(changed: Answers, notice: Text) {

@@ -43,7 +43,7 @@ view PlanCard(card: Card, plan: Plan) {
     if plan.path is :try_part(_, _, _) { <WarrantyWarning/> }
     <Branches branches={plan.branches()}/>
     if plan.path is :try_part(fault, _, _) {
-      <button class="small" on.click={owner.answer(it => it.tried = fault)}>
+      <button class="small" on.click={owner.set_tried(fault)}>
         "I tried it, and it didn't help"
       </button>
     }

@@ -105,7 +105,7 @@ view Household() {
 view TriedPart() {
   <label>
     "A part you've tried in vain"
-    <select value={owner.given.tried} on.change={answer(it => it.tried = value)}>
+    <select value={owner.given.tried} on.change={owner.set_tried(value)}>
       <option value="">"None yet"</option>
       for id, fault in owner.sheet.faults key id {
         // Saved answers can name any part.

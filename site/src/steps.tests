@@ -5,7 +5,7 @@ pub fn text(tab: BrowserTab, selector: Str) -> Text { tab.texts(css(selector)).j
 
 // What each notice says, newest first.
 pub fn notices(tab: BrowserTab) -> List<Text> {
-  tab.texts(css("[data-kind]")).map(it => it.replace("Undo", "").replace("×", "").trim())
+  tab.texts(css("[data-kind] > :first-child"))
 }
 
 pub fn reply(tab: BrowserTab, question: Str, label: Str) {

@@ -173,9 +173,10 @@ test "there's no third card unless it's an easy part that she would fit, and has
     ("Drive belt", "Rather not", "None yet"),
     ("Drive belt", "With a video", "Drive belt"),
   )
-  tab = open_with_finding(found)
+  tab = open_with_finding("Not sure, or something else")
   tab.click(skill)
   tab.type("A part you've tried in vain", tried)
+  tab.type(finding_field, found)
   tab.type(quote_field, "480")
   expect text(tab, "#advice, #limit, .cost") == "Accept the quote | $502.30 | $671.53 | $693.83"
 }
@@ -352,7 +353,7 @@ test "the other price goes with a failed fitting or a new finding, and Undo brin
   expect tab.value(quote_field) == "" and tab.value(other_field) == ""
   expect text(tab, "#limit") == "$413.30"
   expect tab.is_visible(
-    "The drive belt now counts as tried. The quote, its credit and the other repairer's price were cleared."
+    "The drive belt now counts as tried. The quote and the other repairer's price were cleared."
   )
 
   tab.click("Undo")
