@@ -3,7 +3,8 @@ import json
 import test_tabs { BrowserTab, open_blank_tab }
 import ./notebook { Notebook }
 import ./steps {
-  credit_switch, notices, open_with_finding, other_field, quote_field, text, tried_field,
+  credit_switch, finding_field, notices, open_with_finding, other_field, part_field, quote_field,
+  text, tried_field,
 }
 
 with test_tabs
@@ -72,6 +73,57 @@ test "the notice names only what there was to clear" {
   if not has_credit { tab.click(credit_switch) }
   tab.type(tried_field, "Drive belt")
   expect notices(tab) == ["The drive belt now counts as tried.{cleared}"]
+}
+
+const unnamed = "Not sure, or something else"
+
+test "naming the fault says that the other price was cleared, and Undo brings it back" {
+  tab = open_with_both_prices(unnamed)
+  expect text(tab, "#advice, #limit, .best .cost") == "Use the other repairer | $439.00 | $630.53"
+  tab.type(finding_field, "Motor")
+  expect text(tab, "#advice, #limit, .best .cost") == "Accept the quote | $502.30 | $671.53"
+  expect notices(tab) == ["The finding changed. The other repairer's price was cleared."]
+
+  tab.click("Undo")
+  expect tab.value(finding_field) == "" and prices(tab) == ["480", "350"]
+  expect text(tab, "#limit") == "$439.00" and notices(tab).is_empty()
+}
+
+test "the keyboard keeps its place in the findings, even through an Undo" {
+  tab = open_with_both_prices(unnamed)
+  tab.press_in(finding_field, "down")
+  expect tab.value(finding_field) == "0" and tab.is_focused(finding_field)
+  tab.press("up")
+  expect tab.value(finding_field) == "" and tab.is_focused(finding_field)
+  expect prices(tab) == ["480", ""] and notices(tab).size == 1
+
+  tab.press("f8")
+  tab.press("enter")
+  expect prices(tab) == ["480", "350"] and tab.is_focused(finding_field)
+}
+
+test "a new finding says that the part's price was cleared, and Undo brings it back" {
+  tab = open_with_finding("Drain pump")
+  tab.type(part_field, "100")
+  (other_price, cleared) = each(
+    ("", "The part's price was"),
+    ("350", "The part's price and the other repairer's price were"),
+  )
+  tab.type(other_field, other_price)
+  tab.type(finding_field, "Drive belt")
+  expect notices(tab) == ["The finding changed. {cleared} cleared."]
+
+  tab.click("Undo")
+  expect tab.value(finding_field) == "0" and tab.value(part_field) == "100"
+  expect tab.value(other_field) == other_price
+}
+
+test "a new finding that drops no price has no notice, and leaves a half-typed quote alone" {
+  tab = open_with_finding("Drain pump")
+  tab.type(quote_field, "48o")
+  if each(false, true) { tab.type(part_field, "6o") }
+  tab.type(finding_field, "Drive belt")
+  expect notices(tab).is_empty() and tab.value(quote_field) == "48o"
 }
 
 fn open_with(given: Answers) -> BrowserTab {
