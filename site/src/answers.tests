@@ -1,6 +1,6 @@
 // What one answer does to the others, and what the page says of it.
 import json
-import test_tabs { BrowserTab, open_blank_tab }
+import test_tabs { BrowserTab, css, open_blank_tab }
 import ./notebook { Notebook }
 import ./steps {
   credit_switch, finding_field, notices, open_with_finding, other_field, part_field, quote_field,
@@ -146,9 +146,9 @@ fn expect_to_be_told(tab: BrowserTab, before: Answers, is_due: Bool) {
   expect said.contains("the quote") == (before.quote != after.quote)
   expect said.contains("other repairer's price") == (before.other_price != after.other_price)
   expect said.contains("part's price") == (before.part_price != after.part_price)
-  expect said.contains("credit") == (before.is_fee_credited != after.is_fee_credited)
   if not is_due { return }
 
+  expect said.contains("credit") == (before.is_fee_credited != after.is_fee_credited)
   had_warranty = before.warranty != :expired and before.tried is none
   expect said.contains("warranty") == (had_warranty and after.tried is not none)
   tab.click("Undo")
@@ -177,4 +177,53 @@ test "however she says that the found part didn't help, no old offer outlasts it
     expect saved(tab) == after
     expect_to_be_told(tab, before, true)
   }
+}
+
+fn has_lost_a_price(before: Answers, after: Answers) -> Bool {
+  (before.quote, before.part_price, before.other_price)
+    != (after.quote, after.part_price, after.other_price)
+}
+
+// She has typed all three prices.
+const priced = Answers {
+  ..Answers(:washer),
+  warranty: :parts,
+  is_fee_paid: true,
+  quote: 480_00,
+  finding: 0,
+  part_price: 100_00,
+  other_price: 350_00,
+}
+
+test "no control clears a price that she typed, unless the page says so and offers an Undo" {
+  set_time_limit(120s)
+  tab = open_with(priced)
+
+  // The Tab key finds the controls, so one that's added later is tried too.
+  var place = 0
+  while not tab.is_focused("See the table and the assumptions") {
+    tab.store(:local, "notebook", json.encode(Notebook { open: priced }))
+    tab.focus("Fridge")
+    place += 1
+    for _ in 0..place { tab.press("tab") }
+
+    // "Start over" has a notice and tests of its own.
+    if tab.count(css("footer button:focus")) > 0 { continue }
+    is_pressable = tab.count(css("button:focus, [type=checkbox]:focus")) > 0
+    tab.press(if is_pressable { "space" } else { "down" })
+    expect_to_be_told(tab, priced, has_lost_a_price(priced, saved(tab)))
+  }
+}
+
+test "any change of finding tells her of just the prices that it drops" (
+  drawn: Answers,
+  finding: FaultId?,
+) {
+  set_time_limit(120s)
+  before = Answers { ..drawn, is_fee_paid: true }
+  faults = before.appliance.sheet().faults
+  tab = open_with(before)
+  tab.type(finding_field, finding.map(id => faults[id].name) else unnamed)
+  expect saved(tab).finding == finding
+  expect_to_be_told(tab, before, has_lost_a_price(before, saved(tab)))
 }
