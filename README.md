@@ -63,9 +63,12 @@ The rules:
   empty, a quote is weighed against replacing and any fitting, and nothing else. Under "Nobody has
   looked yet", the price doesn't change the verdict, the limit, the cards or the fault table (report.stet).
 
-One more must always hold. It's about the browser, so it's only tested, in Chromium's emulated touch:
+Two more must always hold. They're about the controls, so they're only tested:
 
-- **Scrolling never changes an answer,** whichever control the swipe starts on (controls.tests).
+- **Scrolling never changes an answer,** whichever control the swipe starts on. That's tested with
+  Chromium's emulated touch, and not on a real phone (controls.tests).
+- **When one answer clears a price that you typed, the page says so truly, and you can undo it**
+  (answers.tests).
 
 ## What else is proved
 
@@ -143,6 +146,8 @@ axis keep their guards on indexes and sums.
   goes to the bill. Its cost is rounded to the nearest cent, halves up, before any comparison.
 - The part's price can be typed after the visit. It returns to the table's when the finding changes,
   and doesn't change the usual bill.
+- If a change of finding drops the other repairer's price, or one that you typed for the part, a
+  notice says which and offers an Undo. Otherwise there's no notice.
 - "I fitted it, and it didn't help" makes that the part tried in vain, empties the quote and the
   other repairer's price, and unticks the credit. Its notice names those that there were, and says so
   if a running warranty is now void. It can be undone, like "Start over".

@@ -36,7 +36,7 @@ view Findings() {
     </tabs.Tabs>
     <tabs.Panel id="stage" class="findings">
       if owner.given.is_fee_paid {
-        <QuoteVerdict key={owner.edition}/>
+        <QuoteVerdict/>
         <QuoteChoices/>
         <Suspects/>
       } else {

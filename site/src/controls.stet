@@ -65,11 +65,12 @@ pub view Slider(label: Str, reading: Str, low: Int, high: Int, number: Int, on.s
 
 // `on.enter` gets each amount as it's typed. While the text isn't one, an optional field sends
 // none. Any other goes back to what it had before the edit, so that a typo's first digits don't
-// count.
+// count. `until_typed` stands in for a missing amount, and is never sent as if she had typed it.
 pub view MoneyField(
   label: Str,
   amount: Cents?,
   most: Cents,
+  until_typed: Cents? = none,
   is_optional: Bool = false,
   on.enter: Cents?,
 ) {
@@ -78,7 +79,8 @@ pub view MoneyField(
   var before_edit: Cents? = none
   live is_wrong =
     @draft is some(draft) and read(draft, most) is none and not (is_optional and draft.is_blank())
-  live settled = amount.map(cents => money.short(cents).replace("$", "")) else ""
+  live used = if amount is none { until_typed } else { amount }
+  live settled = @used.map(cents => money.short(cents).replace("$", "")) else ""
 
   fn enter(typed: Str) {
     if @draft is none and not is_optional { @before_edit = amount }
@@ -105,7 +107,7 @@ pub view MoneyField(
     if @is_wrong {
       <small class="danger" role="alert">
         "Type an amount such as 89.50, up to {money.exact(most)}."
-        if amount is some(cents) { " Still using {money.short(cents)}." }
+        if @used is some(cents) { " Still using {money.short(cents)}." }
       </small>
     }
   </div>

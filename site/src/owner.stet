@@ -35,6 +35,18 @@ pub fn start_over() {
   change_with_undo(Answers(@given.appliance), "The {@given.appliance.noun}'s answers were cleared.")
 }
 
+// Only the prices that go with the finding change, so anything else that's half-typed can stay.
+pub fn set_finding(finding: FaultId?) {
+  before = @notebook.change(it => {
+    unchanged = it.open
+    it.open.set_finding(finding)
+    unchanged
+  })
+
+  lost = words.cleared(before, @given) else return
+  @undoable.record(before, @given, "The finding changed. {lost}")
+}
+
 // Naming the part that the technician found is one more way to say that fitting it didn't help.
 pub fn set_tried(part: FaultId?) {
   if part is not none and part == @given.known_fault() {

@@ -12,9 +12,11 @@ import ./words
 pub view QuoteVerdict() {
   <Verdict>
     <Finding/>
-    // The keys clear half-typed prices when another fault is named.
-    <PartPrice key={owner.given.finding}/>
+    // The keys clear half-typed prices when other answers take their place, or another fault is
+    // named.
+    <PartPrice key={(owner.edition, owner.given.finding)}/>
     <MoneyField
+      key={owner.edition}
       label="The quote, after any warranty"
       amount={owner.given.quote}
       most={money.max_cents}
@@ -25,7 +27,7 @@ pub view QuoteVerdict() {
       <p id="gap"><strong>{gap(quoted, limit)}</strong></p>
     }
     <MoneyField
-      key={owner.given.finding}
+      key={(owner.edition, owner.given.finding)}
       label="Another repairer's price"
       amount={owner.given.other_price}
       most={money.max_cents}
@@ -40,7 +42,7 @@ pub view QuoteVerdict() {
 view Finding() {
   <label class="finding">
     "What did the technician find?"
-    <select value={owner.given.finding} on.change={owner.answer(it => it.set_finding(value))}>
+    <select value={owner.given.finding} on.change={owner.set_finding(value)}>
       <option value="">"Not sure, or something else"</option>
       for id, fault in owner.sheet.faults key id { <option value="{id}">{fault.name}</option> }
     </select>
@@ -52,9 +54,10 @@ view PartPrice() {
 
   <MoneyField
     label="The part, if you buy it yourself"
-    amount={fitting.price}
+    amount={owner.given.part_price}
+    until_typed={fitting.price}
     most={money.max_price}
-    on.enter={if value is some(price) { owner.answer(it => it.part_price = price) }}
+    on.enter={owner.answer(it => it.part_price = value)}
   />
 }
 

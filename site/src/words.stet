@@ -43,13 +43,14 @@ pub fn failed_fitting(before: Answers, after: Answers) -> Text {
 }
 
 // A sentence that names what a change took away, if it took anything.
-fn cleared(before: Answers, after: Answers) -> Text? {
+pub fn cleared(before: Answers, after: Answers) -> Text? {
   var lost = List<Text>()
   if before.quote != after.quote { lost.push("the quote") }
   if before.is_fee_credited != after.is_fee_credited {
     lost.push(if lost.is_empty() { "the fee's credit" } else { "its credit" })
   }
 
+  if before.part_price != after.part_price { lost.push("the part's price") }
   if before.other_price != after.other_price { lost.push("the other repairer's price") }
 
   last = try lost.pop()
