@@ -208,6 +208,31 @@ test "the part's real price sets the cost of fitting, until the finding changes"
   expect tab.value(part_field) == "25"
 }
 
+test "a dearer part raises the bill after a failed fitting, and a cheaper one doesn't lower it" {
+  tab = open_with_finding("Drain pump")
+  tab.type(quote_field, "480")
+  terms = "with no warranty or credit."
+  for (price, stated, fallback) in [
+    ("300", "Accept the quote | $502.30 | $704.52", "replace the machine."),
+    ("283.31", "Accept the quote | $496.30 | $687.83", "replace the machine."),
+    ("283.30", "Accept the quote | $496.29 | $687.82", "pay a bill of $413.30, {terms}"),
+    ("100", "Fit the drain pump yourself | $258.00 | $449.53", "pay a bill of $230, {terms}"),
+    ("55", "Fit the drain pump yourself | $199.50 | $391.03", "pay the usual $185 bill, {terms}"),
+    ("40", "Fit the drain pump yourself | $184.50 | $376.03", "pay the usual $185 bill, {terms}"),
+  ] {
+    tab.type(part_field, price)
+    expect text(tab, "#advice, #limit, .tone-part .cost") == stated
+    expect text(tab, ".tone-part .steps")
+      == "Fit the ${price} part yourself. If that fails, {fallback}"
+    expect text(tab, ".tone-repair .cost") == "$671.53"
+
+    // The usual bill is still the table's.
+    expect text(tab, "#usual")
+      == "The quote is $295.00 over the usual bill for the drain pump, which is $185."
+    expect text(tab, ".odds tbody tr:first-child > :nth-child(3)") == "$185"
+  }
+}
+
 test "a part's price that can't be read isn't used, and goes with its finding" {
   tab = open_with_finding("Drive belt")
   tab.type(part_field, "60")
