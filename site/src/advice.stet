@@ -192,6 +192,20 @@ fn bill(fault: Fault, warranty: Warranty) -> Price {
   }
 }
 
+// Whoever repairs the machine after a failed fitting has to buy the same part, and be paid too.
+pub proof fn no_repair_costs_less_than_its_part(answers: Answers, id: FaultId) {
+  spec situation = situation_of(answers)
+  spec labor = answers.appliance.sheet().faults[id].labor * 100
+  claim if situation.fitting(situation.suspects[id]) is some(fitting)
+      and fitting.fallback == :repair {
+    fitting.cost_if_not - fitting.cost_if_cured >= fitting.price + labor
+  }
+
+  claim if answers.known_fault() == id {
+    fitting_of(answers) == situation.fitting(situation.suspects[id])
+  }
+}
+
 // The fee and the quote have no part in the odds, the bills, or the costs of keeping and replacing.
 // Nor has the visit itself, unless it found something.
 pub proof fn a_visit_changes_only_the_fee(

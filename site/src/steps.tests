@@ -4,9 +4,7 @@ import test_tabs { BrowserTab, css, open_tab }
 pub fn text(tab: BrowserTab, selector: Str) -> Text { tab.texts(css(selector)).join(" | ") }
 
 // What each notice says, newest first.
-pub fn notices(tab: BrowserTab) -> List<Text> {
-  tab.texts(css("[data-kind] > :first-child"))
-}
+pub fn notices(tab: BrowserTab) -> List<Text> { tab.texts(css("[data-kind] > :first-child")) }
 
 pub fn reply(tab: BrowserTab, question: Str, label: Str) {
   tab.click(css("[aria-label=\"{question}\"] label", text: label))
