@@ -62,6 +62,8 @@ The rules:
 - **Another repairer's price counts only once it's typed, and only after the visit.** With the field
   empty, a quote is weighed against replacing and any fitting, and nothing else. Under "Nobody has
   looked yet", the price doesn't change the verdict, the limit, the cards or the fault table (report.stet).
+- **The repair after a failed fitting never costs less than your part plus the table's labor.** That's
+  the repair that fitting's cost allows for, and not a quote that you type later (advice.stet).
 
 Two more must always hold. They're about the controls, so they're only tested:
 
@@ -78,8 +80,9 @@ Two more must always hold. They're about the controls, so they're only tested:
   it doesn't, a repair has no warranty, and that part isn't fitted again (plans.stet).
 - **Fitting the part that was found** is offered just when it's an easy one that you would fit, and
   isn't the latest that you tried in vain. The part costs what you typed, or else the table's price.
-  The cost of fitting weighs working and failing by their chances, and is rounded to the cent with
-  halves up (advice.stet, fitting.stet).
+  A repair after it costs the table's labor and the dearer of those two prices. The cost of fitting
+  weighs working and failing by their chances, and is rounded to the cent with halves up
+  (advice.stet, fitting.stet).
 - **The other repairer's card** comes last, and costs that price plus the years after, whatever the
   fee or its credit. The price changes no other card's cost, and never raises the limit. It's emptied
   when the finding changes (report.stet, answers.stet).
@@ -142,10 +145,11 @@ axis keep their guards on indexes and sums.
   no warranty or credit comes off it. It counts only after the visit, and moves the limit even without
   a quote. It's emptied when the finding changes, and doesn't change what fitting costs.
 - Fitting costs the part, and works 70% or 90% of the time. Otherwise you replace the machine or pay
-  the fault's usual bill, whichever is cheaper, with no warranty, no credit and no further fee. A tie
-  goes to the bill. Its cost is rounded to the nearest cent, halves up, before any comparison.
+  for a repair, whichever is cheaper, with no warranty, no credit and no further fee. A tie goes to
+  the repair. Its bill is the usual one, plus whatever your part costs over the table's price, and a
+  cheaper part doesn't lower it. Fitting's cost is rounded to the nearest cent, halves up, before any comparison.
 - The part's price can be typed after the visit. It returns to the table's when the finding changes,
-  and doesn't change the usual bill.
+  and doesn't change the usual bill in the fault table, or the quote's distance from it.
 - If a change of finding drops the other repairer's price, or one that you typed for the part, a
   notice says which and offers an Undo. Otherwise there's no notice.
 - "I fitted it, and it didn't help" makes that the part tried in vain, empties the quote and the

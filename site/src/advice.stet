@@ -125,6 +125,7 @@ pub fn situation_of(answers: Answers) -> Situation {
       // Only one part is tried on a guess, so none is offered after the first has failed.
       part: if answers.tried is none { own_part(faults[id], answers) } else { none },
       named_part: named_part(faults[id], id, answers),
+      markup: markup(faults[id], id, answers),
     }),
     success: answers.skill.success,
     fee: Fee { amount: answers.fee, is_credited: answers.is_fee_credited },
@@ -137,9 +138,9 @@ pub fn fitting_of(answers: Answers) -> Fitting? {
   claim if answers.is_fee_paid and answers.finding is some(id) {
     fault = answers.appliance.sheet().faults[id]
     price = answers.part_price else (fault.part * 100)
-    full_bill = (fault.part + fault.labor) * 100
+    later_bill = max(price, fault.part * 100) + fault.labor * 100
     if fault.is_easy and answers.skill != :unwilling and answers.tried != id {
-      result == Fitting(price, answers.skill.success, full_bill, outlook.futures(answers))
+      result == Fitting(price, answers.skill.success, later_bill, outlook.futures(answers))
     } else {
       result is none
     }
@@ -152,7 +153,8 @@ pub fn fitting_of(answers: Answers) -> Fitting? {
 }
 
 // She's charged the sheet's prices, less what a warranty covers while she has tried no part. A
-// price that she has typed counts only for fitting the part that was found.
+// price that she has typed counts only for fitting the part that was found, and the repair if that
+// fails.
 pub spec fn is_priced_from(suspect: Suspect, id: Int, answers: Answers) -> Bool {
   fault = answers.appliance.sheet().faults.get(id) else return false
   (part, labor) = (fault.part * 100, fault.labor * 100)
@@ -167,9 +169,9 @@ pub spec fn is_priced_from(suspect: Suspect, id: Int, answers: Answers) -> Bool 
     and suspect.bill == part + labor - covered_part - covered_labor
     and (if could_fit and is_untouched { suspect.part == part } else { suspect.part is none })
     and if could_fit and answers.tried != id {
-      suspect.named_part == real_price
+      suspect.named_part == real_price and part + suspect.markup == max(part, real_price)
     } else {
-      suspect.named_part is none
+      suspect.named_part is none and suspect.markup == 0
     }
 }
 
@@ -182,6 +184,11 @@ fn named_part(fault: Fault, id: FaultId, answers: Answers) -> Price? {
   listed = try own_part(fault, answers)
   if answers.tried == id { return none }
   if answers.known_fault() == id { answers.part_price else listed } else { listed }
+}
+
+fn markup(fault: Fault, id: FaultId, answers: Answers) -> Price {
+  price = named_part(fault, id, answers) else return 0
+  max(price - fault.part * 100, 0)
 }
 
 fn bill(fault: Fault, warranty: Warranty) -> Price {

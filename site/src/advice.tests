@@ -70,11 +70,13 @@ fn call_or_replace(given: Answers, chances: [F64], warranty: Warranty, tried: In
     paid = if given.is_fee_credited { max(owed, given.fee) } else { owed + given.fee }
     var cheapest = min(paid + futures.keep, given.fee + futures.replace)
     if fault.is_easy and given.skill != :unwilling and tried != id {
-      if_not_cured = min((fault.part + fault.labor) * 100 + futures.keep, futures.replace)
-      failure = if given.skill == :handy { 1 } else { 3 }
-      in_tenths = (10 - failure) * futures.keep + failure * if_not_cured
       typed = if given.is_fee_paid and given.finding == id { given.part_price } else { none }
       part = typed else (fault.part * 100)
+      var later_bill = (fault.part + fault.labor) * 100
+      if part > fault.part * 100 { later_bill += part - fault.part * 100 }
+      if_not_cured = min(later_bill + futures.keep, futures.replace)
+      failure = if given.skill == :handy { 1 } else { 3 }
+      in_tenths = (10 - failure) * futures.keep + failure * if_not_cured
       cheapest = min(cheapest, given.fee + part + (in_tenths + 5).floor_div(10))
     }
 
@@ -109,4 +111,20 @@ test "the decision tree takes the typed price of the part that was found" {
   }
 
   expect advise(situation_of(given)).best.expected_cost() == 0 and cheapest_by_tree(given) == 0.0
+}
+
+test "the decision tree raises the later bill for a dearer part" {
+  given = Answers {
+    ..Answers(:washer),
+    skill: :handy,
+    is_fee_credited: false,
+    is_fee_paid: true,
+    finding: 0,
+    tried: 1,
+    part_price: 56_00,
+  }
+
+  // That's $89 for the call, $56 for the part, $280.53 for the stay and a tenth of $186.
+  expect advise(situation_of(given)).best.expected_cost() == 444_13
+  expect cheapest_by_tree(given) == 444_13.0
 }

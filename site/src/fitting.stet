@@ -1,6 +1,6 @@
 // What it costs the owner to fit a part herself, once the technician has named its fault.
 import ./answers { Percent }
-import ./money { Price, divide_rounded }
+import ./money { Cents, Price, divide_rounded }
 import ./quote { Fate, Futures, Total }
 
 // The costs are from here on, over the whole stay.
@@ -19,19 +19,19 @@ pub type Fitting {
     < 100
 
 // A repair after a part that didn't help has no warranty, no credit and no further fee.
-pub fn Fitting.new(price: Price, success: Percent, full_bill: Price, futures: Futures) -> Fitting {
+pub fn Fitting.new(price: Price, success: Percent, bill: Cents, futures: Futures) -> Fitting {
   claim never panics
   claim terminates
   claim result.price == price and result.success == success
   claim result.cost_if_cured == price + futures.keep
-  claim result.cost_if_not == price + min(full_bill + futures.keep, futures.replace)
-  claim (result.fallback == :repair) == (full_bill + futures.keep <= futures.replace)
+  claim result.cost_if_not == price + min(bill + futures.keep, futures.replace)
+  claim (result.fallback == :repair) == (bill + futures.keep <= futures.replace)
 
   // She never gets the part's price back, and risks no more than that by trying.
   claim price + min(futures.keep, futures.replace) <= result.cost
   claim result.cost <= price + max(futures.keep, futures.replace)
 
-  repaired = full_bill + futures.keep
+  repaired = bill + futures.keep
   cost_if_cured = price + futures.keep
   cost_if_not = price + min(repaired, futures.replace)
   Fitting {

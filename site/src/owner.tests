@@ -31,7 +31,7 @@ test "answers that were saved before there was another price open without one" {
   tab.store(:local, "notebook", older)
   tab.reload()
   expect tab.value("Another repairer's price") == ""
-  expect text(tab, "#limit, .cost") == "$194.00 | $671.53 | $693.83 | $385.53"
+  expect text(tab, "#limit, .cost") == "$204.50 | $671.53 | $693.83 | $396.03"
 }
 
 test "saved answers that can't be read give a fresh page" {

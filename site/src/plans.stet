@@ -16,13 +16,15 @@ pub data Suspect {
   part: Price?,
   // And if she could fit it once a technician has named this fault.
   named_part: Price? = none,
+  // How far that's over the table's price. A repair after a failed fitting costs this much more.
+  markup: Price = 0,
 }
 
 pub type Suspects = List<Suspect> where it.size <= fault_count
 pub data Situation { suspects: Suspects, success: Percent, fee: Fee, futures: Futures }
 
 pub fn Situation.fitting(self, suspect: Suspect) -> Fitting? {
-  Fitting(try suspect.named_part, @success, suspect.full_bill, @futures)
+  Fitting(try suspect.named_part, @success, suspect.full_bill + suspect.markup, @futures)
 }
 
 // The highest quote to accept if this is the fault.
@@ -140,7 +142,7 @@ fn ending_of(fate: Fate) -> Ending {
 pub spec fn refusal_cost(situation: Situation, suspect: Suspect) -> Int {
   (keep, replace) = (situation.futures.keep, situation.futures.replace)
   price = suspect.named_part else return replace
-  if_not_cured = min(suspect.full_bill + keep, replace)
+  if_not_cured = min(suspect.full_bill + suspect.markup + keep, replace)
   afterward = situation.success * keep + (100 - situation.success) * if_not_cured
   min(replace, price + (afterward + 50).floor_div(100))
 }
@@ -203,7 +205,8 @@ pub spec fn call_weight(
   highest = situation.limit(suspect)
   is_accepted = highest is some(limit) and suspect.bill <= limit
   is_fitted = not is_accepted and refusal_cost(situation, suspect) < futures.replace
-  is_repaired = is_accepted or (is_fitted and suspect.full_bill + futures.keep <= futures.replace)
+  later_bill = suspect.full_bill + suspect.markup
+  is_repaired = is_accepted or (is_fitted and later_bill + futures.keep <= futures.replace)
   cured = if is_fitted { weight * situation.success / 100 } else { 0 }
   match ending {
     :fixed_by_owner => cured

@@ -155,10 +155,10 @@ pub proof fn no_credit_saves_a_money_pit(
   futures: Futures,
   price: Price,
   success: Percent,
-  full_bill: Price,
+  bill: Cents,
   other_price: Cents?,
 ) {
-  spec fitting = Fitting(price, success, full_bill, futures)
+  spec fitting = Fitting(price, success, bill, futures)
   claim if futures.keep > futures.replace {
     judge(quote, fee, futures, none, other_price) == :replace
       and judge(quote, fee, futures, fitting, other_price) == :replace

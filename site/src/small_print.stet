@@ -86,7 +86,7 @@ view Assumptions() {
       "The technician always finds the fault. A credited fee comes off that firm's bill, and is never refunded."
     </li>
     <li>
-      "Only one part is tried without a diagnosis. After one, you can fit an easy part that you haven't tried. If that fails, you replace the machine or pay the usual bill in full."
+      "Only one part is tried without a diagnosis. After one, you can fit an easy part that you haven't tried. If that fails, you replace the machine or pay the usual bill in full, plus whatever your part cost over the table's price."
     </li>
     <li>
       "Each year of age takes ten months off its life, down to one year, and adds 4% to its electricity."

@@ -94,7 +94,7 @@ test "a part's real price sets its own fault's limit, and no other's" {
   tab.type(part_field, "60")
   expect text(tab, ".odds .letter") == "C | A | B | D | E | F"
   expect text(tab, "#limit, .odds .limit")
-    == "$194.00 | $194.00 | $199.50 | $183.50 | $502.30 | $502.30 | $502.30"
+    == "$204.50 | $204.50 | $199.50 | $183.50 | $502.30 | $502.30 | $502.30"
 }
 
 test "no figure or reply is cut short, even on a small phone" {

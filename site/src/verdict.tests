@@ -94,5 +94,5 @@ test "a finding and its part's price change nothing while nobody has looked" {
   expect text(tab, "main") == before
 
   tab.click("I've paid for a diagnosis")
-  expect text(tab, "#limit, #limit-warning") == "$194.00"
+  expect text(tab, "#limit, #limit-warning") == "$204.50"
 }

@@ -105,12 +105,17 @@ pub view QuoteChoices() {
 }
 
 view FittingSteps(fitting: Fitting) {
+  found = owner.given.known_fault() else return
+  bill = money.short(fitting.cost_if_not - fitting.cost_if_cured)
+
   <p class="steps muted">
     "Fit the {money.short(fitting.price)} part yourself. If that fails, "
-    if fitting.fallback == :repair {
-      "pay the usual {money.short(fitting.cost_if_not - fitting.cost_if_cured)} bill, with no warranty or credit."
-    } else {
+    if fitting.fallback == :replace {
       "replace the machine."
+    } else if owner.situation.suspects[found].markup == 0 {
+      "pay the usual {bill} bill, with no warranty or credit."
+    } else {
+      "pay a bill of {bill}, with no warranty or credit."
     }
   </p>
   <WarrantyWarning/>

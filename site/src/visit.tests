@@ -193,9 +193,9 @@ test "the part's real price sets the cost of fitting, until the finding changes"
   expect tab.value(part_field) == "25"
   tab.type(quote_field, "600")
   for (price, stated) in [
-    ("60", "Fit the drive belt yourself | $194.00 | $385.53"),
-    ("368.29", "Fit the drive belt yourself | $502.29 | $693.82"),
-    ("368.30", "Replace it now | $502.30 | $693.83"),
+    ("60", "Fit the drive belt yourself | $204.50 | $396.03"),
+    ("289.30", "Fit the drive belt yourself | $502.29 | $693.82"),
+    ("289.31", "Replace it now | $502.30 | $693.83"),
   ] {
     tab.type(part_field, price)
     expect text(tab, "#advice, #limit, .tone-part .cost") == stated
@@ -238,7 +238,7 @@ test "a part's price that can't be read isn't used, and goes with its finding" {
   tab.type(part_field, "60")
   tab.reload()
   tab.type(part_field, each("6o", "", "100,000"))
-  expect text(tab, "#limit") == "$194.00"
+  expect text(tab, "#limit") == "$204.50"
   expect text(tab, ".money small")
     == "Type an amount such as 89.50, up to $99,999.99. Still using $60."
 
