@@ -19,13 +19,6 @@ few of the tests.
     stet prove
     stet release        # writes the site to site/dist
 
-## Open questions
-
-- Should a credited fee come off another repairer's price too? The ticket has that card's cost "worked
-  out just as the quote's is", and its cases all have the credit unticked. But the fee went to the
-  first firm, and a rule below says that a credit counts as that much off the quote and no more. So
-  it doesn't come off, and the card says so. With an $89 credit, another price of $350 makes the limit $439.
-
 ## The rules that must always hold
 
 These are proved for all the answers that the page allows. Every proof, here and in the next section,
@@ -142,8 +135,10 @@ axis keep their guards on indexes and sums.
 - The replies to a quote are accepting it, replacing and, if the named fault is an easy one, fitting
   its part. That isn't offered if you'd rather not, or have tried that same part in vain.
 - Another repairer's price adds a last reply, whether or not a fault is named. It's the whole bill, so
-  no warranty or credit comes off it. It counts only after the visit, and moves the limit even without
-  a quote. It's emptied when the finding changes, and doesn't change what fitting costs.
+  no warranty comes off it. It counts only after the visit, and moves the limit even without a quote.
+  It's emptied when the finding changes.
+- A credited fee never comes off another repairer's price, since it went to the first firm. With an
+  $89 credit, another price of $350 makes the limit $439. A failed fitting never falls back on that price.
 - Fitting costs the part, and works 70% or 90% of the time. Otherwise you replace the machine or pay
   for a repair, whichever is cheaper, with no warranty, no credit and no further fee. A tie goes to
   the repair. Its bill is the usual one, plus whatever your part costs over the table's price, and a
@@ -166,6 +161,7 @@ axis keep their guards on indexes and sums.
   repair costs more than replacing, it's "None", and not $0.
 - Before the visit, a diagnosis counts fitting as a third reply to each fault, at the table's price.
   The big limit weighs a quote only against replacing, and warns if some faults have a lower one.
+  That warning appears only before the visit.
 - Only one part is tried without a diagnosis. Fitting any part voids the warranty, and a failure
   lowers its fault's odds without ruling it out.
 - Between replies, a tie goes to the quote, then to the other repairer, then to replacing, and last to
@@ -178,6 +174,8 @@ axis keep their guards on indexes and sums.
   none if it's left. So a cost can be below zero.
 - Any machine, mended or new, lasts from half to one and a half times as long as expected. If it
   dies during the stay, another is bought at the full price.
+- A mended machine is run until it dies, so a shorter life can sometimes raise the limit.
+- Electricity counts only during the stay, even for a machine that's taken along.
 - A finger moves a slider only by dragging it sideways. A tap on the track does nothing, and a drag
   that's interrupted, as by a call, is taken back.
 - Ages run to 30 years, stays from 1 to 20, electricity to 80¢ a kWh, and prices to $99,999.99.

@@ -49,3 +49,15 @@ test "with any finding, the stated limit is the last quote that's accepted" (
     expect report.cards.map(card => card.cost).min() == best_cost(report)
   }
 }
+
+test "a mended machine is run until it dies, so a shorter life can raise the limit" {
+  fridge = Answers { ..Answers(:fridge), age: 9, stay: 11, parting: :leave }
+  repaired = Answers { ..fridge, was_repaired: [true, false, false, false, false, false] }
+  expect Report(fridge).limit == "$245.53" and Report(repaired).limit == "$266.26"
+}
+
+test "electricity counts only during the stay, even for a machine that's taken along" {
+  dryer = Answers { ..Answers(:dryer), age: 10, parting: :bring }
+  expect Report(Answers { ..dryer, stay: 1 }).limit == "$311.43"
+  expect Report(Answers { ..dryer, stay: 5 }).limit == "$162.52"
+}

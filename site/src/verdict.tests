@@ -96,3 +96,10 @@ test "a finding and its part's price change nothing while nobody has looked" {
   tab.click("I've paid for a diagnosis")
   expect text(tab, "#limit, #limit-warning") == "$204.50"
 }
+
+test "the warning of lower limits goes with the visit, even if no fault is named" {
+  tab = open_tab("/")
+  expect tab.count(css("#limit-warning")) == 1
+  tab.click("I've paid for a diagnosis")
+  expect text(tab, "#limit, #limit-warning") == "$502.30"
+}
