@@ -102,7 +102,8 @@ Two more must always hold. They're about the controls, so they're only tested:
   (notebook.stet). That Undo brings back the ones that you cleared is only tested.
 - **An Undo takes no other Undo away,** unless that would bring back the same answers, and answers
   that it replaces get an Undo of their own, unless they're just what the undone change left
-  (history.stet). That the notices tell earlier answers from newer ones is only tested.
+  (history.stet). That the notices tell earlier answers from newer ones, and that each Undo is shown
+  for its ten seconds, is only tested.
 - **All allowed answers get a result.** Working out the verdict, the limits, the cards' costs, the fees
   and the yearly spending always ends, and never crashes or overflows. The same goes for reading an
   amount, and writing one to the cent. `stet prove` counts some helpers' claims as "for calls that
@@ -120,7 +121,8 @@ Two more must always hold. They're about the controls, so they're only tested:
 - The sentences around the verdict, including the ranges of fees, the distance from the usual bill and
   the warning of lower limits. Also the chance and cost of each ending on a card, the warning about
   the warranty, "Where the limit comes from", the rest of the tables, the chart and the map.
-- Other ways of typing an amount, the fields and controls, "I fitted it, and it didn't help", and saving.
+- Other ways of typing an amount, the fields and controls, "I fitted it, and it didn't help" and the
+  list of tried parts, the notices, and saving.
 
 ## What's checked at run time
 
@@ -142,7 +144,8 @@ axis keep their guards on indexes and sums.
 - Fitting costs the part, and works 70% or 90% of the time. Otherwise you replace the machine or pay
   for a repair, whichever is cheaper, with no warranty, no credit and no further fee. A tie goes to
   the repair. Its bill is the usual one, plus whatever your part costs over the table's price, and a
-  cheaper part doesn't lower it. Fitting's cost is rounded to the nearest cent, halves up, before any comparison.
+  cheaper part doesn't lower it. Fitting's cost is rounded to the nearest cent, halves up, before
+  any comparison.
 - The part's price can be typed after the visit. It returns to the table's when the finding changes,
   and doesn't change the usual bill in the fault table, or the quote's distance from it.
 - If a change of finding drops the other repairer's price, or one that you typed for the part, a
