@@ -1,4 +1,5 @@
 import test_tabs { css, open_tab }
+import ./sheets
 import ./steps {
   open_with_finding, open_with_two_prices, open_worked_example, other_field, part_field,
   quote_field, reply, text,
@@ -156,4 +157,19 @@ test "the named fault's row replies to the quote, or to its usual bill until the
   tab.type(quote_field, "480")
   tab.type("Age", "12")
   expect text(tab, "#advice, {named_row}") == "Replace it now | Drive belt | $109.31 | Replace"
+}
+
+test "a new dryer's symptoms can make a fault very unlikely, but don't rule it out" {
+  tab = open_tab("/")
+  tab.click("Dryer")
+  tab.type("Age", "0")
+  expect tab.attribute("Age", "aria-valuetext") == "under a year"
+  for symptom in sheets.dryer.symptoms {
+    is_shown = symptom.question == "Do the clothes stay cold?"
+    reply(tab, symptom.question, if is_shown { "Yes" } else { "No" })
+  }
+
+  expect text(tab, ".odds tbody tr:is(:first-child, :last-child) :is(.fault, .chance)")
+    == "Heating element | 68.8% | Motor | <0.1%"
+  expect text(tab, "#advice, #limit") == "Try a new thermal fuse | $839.00"
 }

@@ -1,4 +1,4 @@
-import test_tabs { css }
+import test_tabs { css, open_tab }
 import ./steps { open_worked_example, text }
 
 with test_tabs
@@ -68,4 +68,12 @@ test "the slider stays at the move, or at its year, when the stay changes" {
     == "4 years | Expected spending after 4 years"
   tab.type("You expect to stay", "2")
   expect text(tab, ".timeline .slider strong") == "The move"
+}
+
+test "the longest stay has every third year marked" {
+  tab = open_tab("/")
+  tab.type("You expect to stay", "20")
+  expect text(tab, "#limit") == "$449.92"
+  expect text(tab, ".timeline .x-label") == "Now | 3y | 6y | 9y | 12y | 15y | Move"
+  expect text(tab, ".timeline p") == "Expected cost in the end, after what you get back"
 }

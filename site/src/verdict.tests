@@ -1,5 +1,5 @@
 import test_tabs { css, open_tab }
-import ./steps { finding_field, open_worked_example, part_field, reply, text }
+import ./steps { credit_switch, finding_field, open_worked_example, part_field, reply, text }
 
 with test_tabs
 
@@ -102,4 +102,32 @@ test "the warning of lower limits goes with the visit, even if no fault is named
   expect tab.count(css("#limit-warning")) == 1
   tab.click("I've paid for a diagnosis")
   expect text(tab, "#limit, #limit-warning") == "$502.30"
+}
+
+test "with no limit, the tag and both cards say that no repair would pay" {
+  tab = open_tab("/")
+  tab.type("Age", "30")
+  expect text(tab, "#limit, #limit-note") == "None | Even a free repair would cost more in the end."
+  expect text(tab, ".path.tone-replace .steps") == "Buy a new one for $700, and call nobody."
+  expect text(tab, ".path.tone-repair :is(.cost, .steps)")
+    == "$782.83 | Pay $89, though no quote would be low enough."
+}
+
+test "a free diagnosis that ties with replacing loses, and the verdict says that it's a tie" {
+  tab = open_tab("/")
+  tab.type("Age", "30")
+  tab.type("The fee just to look", "0")
+  expect text(tab, ".path:is(.tone-replace, .tone-repair) .cost") == "$693.83 | $693.83"
+  expect text(tab, ".best .ribbon, .best h3") == "Best bet | Replace it now"
+  expect text(tab, "#margin")
+    == "Expect it to cost $693.83 over 5 years, the same as the next best path."
+}
+
+test "with no part to fit and no credit, there's one limit, for the repair alone" {
+  tab = open_tab("/")
+  tab.click("Rather not")
+  tab.click(credit_switch)
+  expect text(tab, "#advice, .best .cost") == "Pay for a diagnosis | $640.26"
+  expect text(tab, ".best .steps") == "Pay $89, and repair only if the quote is within your limit."
+  expect text(tab, "#limit, #limit-note") == "$413.30 | for the repair alone, whatever the fee was"
 }

@@ -1,7 +1,7 @@
 import test_tabs { BrowserTab, css, open_tab }
 import ./steps {
-  finding_field, open_with_finding, open_with_two_prices, open_worked_example, other_field,
-  part_field, quote_field, text,
+  credit_switch, finding_field, open_with_finding, open_with_two_prices, open_worked_example,
+  other_field, part_field, quote_field, text, tried_field,
 }
 
 with test_tabs
@@ -411,4 +411,39 @@ test "four cards go two by two, or one below another on a phone, and nothing is 
     expect not tab.overflows_horizontally(css(".odds"))
     expect not tab.overflows_horizontally(css(".odds tbody tr:first-child > :last-child"))
   }
+}
+
+// A handy owner's fridge, with a part that's dearer than the table's and two prices for the job.
+fn open_fridge_with_gasket() -> BrowserTab {
+  tab = open_tab("/")
+  tab.click("Fridge")
+  tab.click("I'm handy")
+  tab.click("I've paid for a diagnosis")
+  tab.type(finding_field, "Door gasket")
+  tab.type(part_field, "120")
+  tab.type(quote_field, "300")
+  tab.type(other_field, "200")
+  tab
+}
+
+test "fitting a dear part can beat both repairers" {
+  tab = open_fridge_with_gasket()
+  expect text(tab, ".cost") == "$609.39 | $1,382.00 | $541.89 | $598.39"
+  expect text(tab, "#advice, #limit") == "Fit the door gasket yourself | $232.50"
+  expect text(tab, ".best .steps")
+    == "Fit the $120 part yourself. If that fails, pay a bill of $235, with no warranty or credit."
+  expect text(tab, ".path.tone-replace p")
+    == "That's a $1,400 machine and the years after, less what you get back."
+  expect text(tab, "#sunk")
+    == "The $89 you paid counts only because it comes off the bill, so give the quote before it does."
+}
+
+test "taking back a tried part brings back its price, but not the quotes or the credit" {
+  tab = open_fridge_with_gasket()
+  tab.click("I fitted it, and it didn't help")
+  expect not tab.is_visible(part_field) and text(tab, "#limit") == "$983.61"
+
+  tab.type(tried_field, "None yet")
+  expect [part_field, quote_field, other_field].map(it => tab.value(it)) == ["120", "", ""]
+  expect not tab.is_checked(credit_switch) and text(tab, "#limit") == "$143.50"
 }

@@ -41,3 +41,10 @@ test "the dot is on the owner's own square" {
   style = tab.attribute(css(".you"), "style") else ""
   expect style.contains("left: 50%") and style.contains("top: 77.5%")
 }
+
+test "a free machine is the best bet at any age" {
+  tab = open_tab("/")
+  tab.type("A new one, installed", "0")
+  expect text(tab, "#limit, .path.tone-replace .cost") == "None | $198.00"
+  expect text(tab, ".what-if li") == "Replace it now at any age"
+}
