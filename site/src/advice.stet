@@ -6,7 +6,7 @@ import ./money { Cents, Price }
 import ./odds
 import ./outlook
 import ./plans { Path, Plan, Situation, Suspect, path_cost }
-import ./quote { Fee }
+import ./quote { Fee, Terms }
 
 // Only this file can make an Advice, and the page draws its paths from nothing else.
 pub type Advice { pub readonly shown: List<Plan>, pub readonly best: Plan }
@@ -133,6 +133,18 @@ pub fn situation_of(answers: Answers) -> Situation {
   }
 }
 
+// What her own quote is weighed against. The verdict, the big limit, its working and the named
+// fault's row all come from here.
+pub fn terms_of(answers: Answers) -> Terms {
+  situation = situation_of(answers)
+  Terms {
+    fee: situation.fee,
+    futures: situation.futures,
+    fitting: fitting_of(answers),
+    other_price: answers.other_offer(),
+  }
+}
+
 // The third reply to a quote, if the technician has named a fault whose part she could fit.
 pub fn fitting_of(answers: Answers) -> Fitting? {
   claim if answers.is_fee_paid and answers.finding is some(id) {
@@ -148,8 +160,9 @@ pub fn fitting_of(answers: Answers) -> Fitting? {
     result is none
   }
 
+  found = try answers.known_fault()
   situation = situation_of(answers)
-  situation.fitting(situation.suspects[try answers.known_fault()])
+  situation.fitting(situation.suspects[found])
 }
 
 // She's charged the sheet's prices, less what a warranty covers while she has tried no part. A

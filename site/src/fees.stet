@@ -6,7 +6,7 @@ import ./advice { advise, is_open, situation_of }
 import ./answers { Answers }
 import ./money { Price, max_price }
 import ./plans { Path, Situation, Suspect, call_cost, path_cost }
-import ./quote { Fee }
+import ./quote { Fee, Terms }
 
 part proofs/fees
 
@@ -107,8 +107,9 @@ fn next_bend(situation: Situation, low: Price) -> Price {
 
 // A fault's limit is its own, unless its part is the one that was tried.
 fn first_bend(situation: Situation, suspect: Suspect, low: Price) -> Price {
-  saving = quote.repair_worth(situation.futures, situation.fitting(suspect))
-  if_tried = quote.repair_worth(situation.futures, none)
+  terms = situation.terms(suspect)
+  saving = terms.repair_worth()
+  if_tried = Terms { ..terms, fitting: none }.repair_worth()
   after_a_part =
     min(bend_for(suspect.full_bill, saving, low), bend_for(suspect.full_bill, if_tried, low))
   min(bend_for(suspect.bill, saving, low), after_a_part)

@@ -4,7 +4,7 @@ import ./catalog { fault_count }
 import ./fitting { Fitting }
 import ./money { Cents, Price, divide_rounded }
 import ./odds { Chance }
-import ./quote { Choice, Fate, Fee, Futures, Total }
+import ./quote { Choice, Fate, Fee, Futures, Terms, Total }
 
 // A fault, as far as money goes.
 pub data Suspect {
@@ -27,19 +27,21 @@ pub fn Situation.fitting(self, suspect: Suspect) -> Fitting? {
   Fitting(try suspect.named_part, @success, suspect.full_bill + suspect.markup, @futures)
 }
 
-// The highest quote to accept if this is the fault.
-pub fn Situation.limit(self, suspect: Suspect) -> Cents? {
-  quote.limit(@fee, @futures, @fitting(suspect))
+// What a quote is weighed against if this is the fault, and no other repairer has been asked.
+pub fn Situation.terms(self, suspect: Suspect) -> Terms {
+  Terms { fee: @fee, futures: @futures, fitting: @fitting(suspect), other_price: none }
 }
 
+// The highest quote to accept if this is the fault.
+pub fn Situation.limit(self, suspect: Suspect) -> Cents? { @terms(suspect).limit() }
+
 // The best reply if this is the fault, and its usual bill is quoted.
-pub fn Situation.reply(self, suspect: Suspect) -> Choice {
-  quote.judge(suspect.bill, @fee, @futures, @fitting(suspect))
-}
+pub fn Situation.reply(self, suspect: Suspect) -> Choice { @terms(suspect).judge(suspect.bill) }
 
 // Whether any fault's own limit is below the one that holds while the fault isn't known.
 pub fn Situation.has_lower_limits(self) -> Bool {
-  general = quote.limit(@fee, @futures, none) else return false
+  general = Terms { fee: @fee, futures: @futures, fitting: none, other_price: none }.limit()
+    else return false
   @suspects.any(it => @limit(it) is some(own) and own < general)
 }
 
@@ -363,12 +365,13 @@ fn visit(situation: Situation, suspect: Suspect, weight: Weight) -> Outcome {
   // And she never gets the fee back, even if it's credited.
   claim result.cost >= situation.fee.amount + min(situation.futures.keep, situation.futures.replace)
 
-  (fee, futures) = (situation.fee, situation.futures)
-  choice = situation.reply(suspect)
-  cost = fee.amount + quote.cost_of(choice, suspect.bill, fee, futures)
+  terms = situation.terms(suspect)
+  choice = terms.judge(suspect.bill)
+  cost = terms.fee.amount + terms.cost_of(choice, suspect.bill)
   match choice {
-    :repair | :elsewhere(_) => Outcome { ending: :repaired, weight, cost }
+    :repair => Outcome { ending: :repaired, weight, cost }
     :replace => Outcome { ending: :replaced, weight, cost }
     :fit(fitting) => Outcome { ending: ending_of(fitting.fallback), weight, cost, fitting }
+    :elsewhere(_) => never  // A plan doesn't count on another repairer, so its terms have none.
   }
 }

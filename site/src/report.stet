@@ -1,11 +1,11 @@
 // The advice, the limits and the cards, just as the page states them. The views only draw these.
-import ./advice { Advice, advise, fitting_of, situation_of }
+import ./advice { Advice, advise, fitting_of, situation_of, terms_of }
 import ./answers { Answers }
 import ./catalog { FaultId, Sheet, fault_count }
 import ./money { Cents }
 import ./odds
 import ./plans { Path, Plan }
-import ./quote { Choice }
+import ./quote { Choice, Terms }
 import ./words
 
 part proofs/report
@@ -46,15 +46,14 @@ pub fn Report.new(answers: Answers) -> Report {
     compares_the_paths(result, answers)
   }
 
-  situation = situation_of(answers)
-  highest =
-    quote.limit(situation.fee, situation.futures, fitting_of(answers), answers.other_offer())
+  terms = terms_of(answers)
+  highest = terms.limit()
   limit = highest.map(cents => money.exact(cents)) else "None"
   if not answers.is_fee_paid {
-    return of_paths(advise(situation), answers.appliance.sheet(), limit)
+    return of_paths(advise(situation_of(answers)), answers.appliance.sheet(), limit)
   }
 
-  if answers.quote is some(quoted) { return of_quote(quoted, answers, limit) }
+  if answers.quote is some(quoted) { return of_quote(quoted, terms, answers, limit) }
 
   // The advice has to wait for a quote, unless none would be low enough.
   if highest is none {
@@ -87,14 +86,13 @@ fn of_paths(advised: Advice, sheet: Sheet, limit: Str) -> Report {
   Report { title: words.title(best, sheet), tone: words.tone(best), limit, cards }
 }
 
-fn of_quote(quoted: Cents, answers: Answers, limit: Str) -> Report {
-  (situation, fitting) = (situation_of(answers), fitting_of(answers))
-  best = quote.judge(quoted, situation.fee, situation.futures, fitting, answers.other_price)
-  cards = quote.choices(fitting, answers.other_price).map(choice => Card {
+fn of_quote(quoted: Cents, terms: Terms, answers: Answers, limit: Str) -> Report {
+  best = terms.judge(quoted)
+  cards = terms.choices().map(choice => Card {
     subject: :choice(choice),
     title: words.choice_title(choice, answers),
     tone: words.choice_tone(choice),
-    cost: quote.cost_of(choice, quoted, situation.fee, situation.futures),
+    cost: terms.cost_of(choice, quoted),
     is_best: choice == best,
   })
 
@@ -123,25 +121,29 @@ pub fn fault_rows(answers: Answers) -> List<Row> {
   }
 
   situation = situation_of(answers)
-  (fee, futures) = (situation.fee, situation.futures)
   List.filled_by(fault_count, id => {
     suspect = situation.suspects[id]
     if answers.known_fault() != id {
       return Row { limit: situation.limit(suspect), reply: situation.reply(suspect) }
     }
 
-    (quoted, fitting) = (answers.quote else suspect.bill, situation.fitting(suspect))
-    Row {
-      limit: quote.limit(fee, futures, fitting, answers.other_price),
-      reply: quote.judge(quoted, fee, futures, fitting, answers.other_price),
-    }
+    terms = terms_of(answers)
+    Row { limit: terms.limit(), reply: terms.judge(answers.quote else suspect.bill) }
   })
 }
 
-pub spec fn limit_for(answers: Answers) -> Cents? {
+// This checks `terms_of`, so it mustn't call it.
+pub spec fn terms_for(answers: Answers) -> Terms {
   situation = situation_of(answers)
-  quote.limit(situation.fee, situation.futures, fitting_of(answers), answers.other_offer())
+  Terms {
+    fee: situation.fee,
+    futures: situation.futures,
+    fitting: fitting_of(answers),
+    other_price: if answers.is_fee_paid { answers.other_price } else { none },
+  }
 }
+
+pub spec fn limit_for(answers: Answers) -> Cents? { terms_for(answers).limit() }
 
 // There's a card for each path that the rules show, and the title names the one that they advise.
 pub spec fn compares_the_paths(report: Report, answers: Answers) -> Bool {
@@ -178,12 +180,12 @@ pub spec fn judges_the_quote(report: Report, answers: Answers) -> Bool {
   }
 
   quoted = answers.quote else return names_the_best and report.cards.is_empty()
-  situation = situation_of(answers)
-  choices = quote.choices(fitting_of(answers), answers.other_price)
+  terms = terms_for(answers)
+  choices = terms.choices()
   names_the_best and report.cards.size == choices.size and every i, choice in choices {
     report.cards[i].subject == :choice(choice)
       and report.cards[i].title == words.choice_title(choice, answers)
-      and report.cards[i].cost == quote.cost_of(choice, quoted, situation.fee, situation.futures)
+      and report.cards[i].cost == terms.cost_of(choice, quoted)
   }
 }
 

@@ -6,7 +6,6 @@ import ./lifespan { Lifespan }
 import ./money
 import ./outlook
 import ./owner
-import ./quote
 import ./words
 
 pub data Entry { item: Text, keep: Text, replace: Text }
@@ -19,8 +18,7 @@ fn entry(item: Str, keep: Int, replace: Int) -> Entry {
 live keeping = outlook.ledger(:repair, owner.given, owner.given.stay)
 live replacing = outlook.ledger(:replace, owner.given, owner.given.stay)
 
-live other_price = owner.given.other_offer()
-live rival = quote.rival(owner.situation.futures, owner.fitting, @other_price)
+live rival = owner.terms.rival()
 
 live entries: List<Entry> = [
   entry("New machines", @keeping.machines, @replacing.machines),
@@ -99,7 +97,7 @@ fn fitting_sum(fitting: Fitting) -> Text {
 }
 
 view Conclusion() {
-  saving = quote.repair_worth(owner.situation.futures, owner.fitting, @other_price)
+  saving = owner.terms.repair_worth()
 
   <p id="saving">
     if owner.limit is some(limit) {

@@ -17,7 +17,7 @@ spec fn excess(situation: Situation, path: Path, fee: Price) -> Int {
 
 // Up to a bend, each cent of the fee adds as much to a call's cost as the first did.
 proof fn call_rises_evenly(situation: Situation, suspect: Suspect, low: Price, fee: Price) {
-  spec saving = quote.repair_worth(situation.futures, situation.fitting(suspect))
+  spec saving = situation.terms(suspect).repair_worth()
 
   require low <= fee < bend_for(suspect.bill, saving, low)
 

@@ -14,18 +14,16 @@ proof fn a_call_gets_the_later_advice(answers: Answers, fault: FaultId) {
   prove situation_of(visited).futures == situation.futures
   prove fitting_of(visited) == situation.fitting(suspect)
   the_ribbon_is_on_the_best_reply(visited, suspect.bill)
-  prove quote.cost_of(situation.reply(suspect), suspect.bill, situation.fee, situation.futures)
+  prove situation.terms(suspect).cost_of(situation.reply(suspect), suspect.bill)
     == plans.call_cost(situation, suspect) - answers.fee
 }
 
 proof fn the_ribbon_is_on_the_best_reply(answers: Answers, quoted: Cents) {
   require answers.is_fee_paid and answers.quote == quoted
 
-  spec situation = situation_of(answers)
-  spec best =
-    quote.judge(quoted, situation.fee, situation.futures, fitting_of(answers), answers.other_price)
+  spec terms = terms_for(answers)
   claim Report(answers).cards.first_where(card => card.is_best)?.cost
-    == quote.cost_of(best, quoted, situation.fee, situation.futures)
+    == terms.cost_of(terms.judge(quoted), quoted)
 }
 
 // The calls for the first `count` faults come to their share of the fee, and what's advised later.
