@@ -83,8 +83,8 @@ test "the page draws the advice, the ribbon and the limit that are in the report
     tab.store(:local, "notebook", json.encode(Notebook { open: given }))
     stated = Report(given)
     expect stated.title == title and tab.count(css(".verdict.{stated.tone}")) == 1
-    expect text(tab, "#advice, #limit") == "{stated.title} | {stated.limit}"
-    expect text(tab, ".verdict-bar strong") == "{stated.title} | {stated.limit}"
+    expect text(tab, "#advice, #limit") == "{stated.title} | {stated.limit.written}"
+    expect text(tab, ".verdict-bar strong") == "{stated.title} | {stated.limit.written}"
     expect tab.texts(css(".path h3")) == stated.cards.map(card => card.title)
     expect tab.texts(css(".path .cost")) == stated.cards.map(card => money.exact(card.cost))
     expect tab.count(css(".ribbon")) == min(stated.cards.size, 1)

@@ -1,6 +1,6 @@
 // The page's state: what the owner has answered, and what follows from that.
 import storage
-import ./advice { advise, fitting_of, situation_of, terms_of }
+import ./advice { advise, fitting_of, situation_of }
 import ./answers { Answers }
 import ./catalog { Appliance, FaultId }
 import ./history { History, Offer }
@@ -20,8 +20,6 @@ pub live sheet = @given.appliance.sheet()
 pub live situation = situation_of(@given)
 pub live advised = advise(@situation)
 pub live fitting = fitting_of(@given)
-pub live terms = terms_of(@given)
-pub live limit = @terms.limit()
 pub live stated = Report(@given)
 
 pub fn answer(change: pure fn(edit Answers)) { @notebook.change(it => change(edit it.open)) }

@@ -80,9 +80,9 @@ fn steps(path: Path) -> Text {
       "Fit the {money.short(price)} part yourself. If that fails, replace the machine."
     :try_part(_, price, :diagnose) =>
       "Fit the {money.short(price)} part yourself. If that fails, call the technician."
-    :diagnose if owner.limit is none =>
+    :diagnose if owner.stated.limit.amount is none =>
       "Pay {money.short(owner.given.fee)}, though no quote would be low enough."
-    :diagnose if owner.situation.has_lower_limits() => "Pay {money.short(owner.given.fee)}, and take the quote only if it's within that fault's limit."
+    :diagnose if owner.stated.limit.has_warning => "Pay {money.short(owner.given.fee)}, and take the quote only if it's within that fault's limit."
     :diagnose =>
       "Pay {money.short(owner.given.fee)}, and repair only if the quote is within your limit."
   }

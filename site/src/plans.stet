@@ -38,13 +38,6 @@ pub fn Situation.limit(self, suspect: Suspect) -> Cents? { @terms(suspect).limit
 // The best reply if this is the fault, and its usual bill is quoted.
 pub fn Situation.reply(self, suspect: Suspect) -> Choice { @terms(suspect).judge(suspect.bill) }
 
-// Whether any fault's own limit is below the one that holds while the fault isn't known.
-pub fn Situation.has_lower_limits(self) -> Bool {
-  general = Terms { fee: @fee, futures: @futures, fitting: none, other_price: none }.limit()
-    else return false
-  @suspects.any(it => @limit(it) is some(own) and own < general)
-}
-
 // What the owner does if the part doesn't help.
 pub type Fallback = replace | diagnose
 pub type Path = replace | try_part(fault: Int, price: Price, fallback: Fallback) | diagnose

@@ -4,7 +4,7 @@ import ./answers { Answers }
 import ./catalog { FaultId, Sheet, fault_count }
 import ./money { Cents }
 import ./odds
-import ./plans { Path, Plan }
+import ./plans { Path, Plan, Situation }
 import ./quote { Choice, Terms }
 import ./words
 
@@ -16,10 +16,22 @@ pub type Subject = plan(Plan) | choice(Choice)
 // `is_best` gives it the "Best bet" ribbon.
 pub data Card { subject: Subject, key title: Text, tone: Literal, cost: Int, is_best: Bool }
 
+// The highest quote to accept, and where it comes from.
+pub data Limit {
+  // This is none if even a free repair would cost more in the end.
+  amount: Cents?,
+  written: Text,
+  // The reply that a quote has to beat, and what a free repair would save against it.
+  rival: Choice,
+  repair_worth: Int,
+  // Before the visit, the page warns of any fault whose own limit is lower.
+  has_warning: Bool,
+}
+
 pub type Report {
   pub readonly title: Text,
   pub readonly tone: Literal,
-  pub readonly limit: Text,
+  pub readonly limit: Limit,
   pub readonly cards: List<Card>,
 }
   // One card has the ribbon. It's the one that the title names, and none shows a lower cost.
@@ -35,9 +47,10 @@ pub type Report {
 pub fn Report.new(answers: Answers) -> Report {
   claim never panics
   claim terminates
+  claim result.limit.amount == limit_for(answers)
   claim match limit_for(answers) {
-    some(cents) => result.limit == money.exact(cents)
-    none => result.limit == "None"
+    some(cents) => result.limit.written == money.exact(cents)
+    none => result.limit.written == "None"
   }
 
   claim if answers.is_fee_paid {
@@ -46,17 +59,24 @@ pub fn Report.new(answers: Answers) -> Report {
     compares_the_paths(result, answers)
   }
 
-  terms = terms_of(answers)
-  highest = terms.limit()
-  limit = highest.map(cents => money.exact(cents)) else "None"
+  (situation, terms) = (situation_of(answers), terms_of(answers))
+  amount = terms.limit()
+  limit = Limit {
+    amount,
+    written: amount.map(cents => money.exact(cents)) else "None",
+    rival: terms.rival(),
+    repair_worth: terms.repair_worth(),
+    has_warning: not answers.is_fee_paid and has_lower_limits(situation, amount),
+  }
+
   if not answers.is_fee_paid {
-    return of_paths(advise(situation_of(answers)), answers.appliance.sheet(), limit)
+    return of_paths(advise(situation), answers.appliance.sheet(), limit)
   }
 
   if answers.quote is some(quoted) { return of_quote(quoted, terms, answers, limit) }
 
   // The advice has to wait for a quote, unless none would be low enough.
-  if highest is none {
+  if amount is none {
     Report {
       title: words.choice_title(:replace, answers),
       tone: words.choice_tone(:replace),
@@ -73,7 +93,12 @@ pub fn Report.new(answers: Answers) -> Report {
   }
 }
 
-fn of_paths(advised: Advice, sheet: Sheet, limit: Str) -> Report {
+fn has_lower_limits(situation: Situation, limit: Cents?) -> Bool {
+  general = limit else return false
+  situation.suspects.any(it => situation.limit(it) is some(own) and own < general)
+}
+
+fn of_paths(advised: Advice, sheet: Sheet, limit: Limit) -> Report {
   best = advised.best.path
   cards = advised.shown.map(plan => Card {
     subject: :plan(plan),
@@ -86,7 +111,7 @@ fn of_paths(advised: Advice, sheet: Sheet, limit: Str) -> Report {
   Report { title: words.title(best, sheet), tone: words.tone(best), limit, cards }
 }
 
-fn of_quote(quoted: Cents, terms: Terms, answers: Answers, limit: Str) -> Report {
+fn of_quote(quoted: Cents, terms: Terms, answers: Answers, limit: Limit) -> Report {
   best = terms.judge(quoted)
   cards = terms.choices().map(choice => Card {
     subject: :choice(choice),
@@ -209,7 +234,7 @@ pub spec fn refuses_the_quote(title: Str, answers: Answers) -> Bool {
 // The limit as it's written is accepted when it's typed as a quote, and a cent more is refused. The
 // one that's written before the visit holds after it, unless a fault or another price is named.
 pub proof fn the_stated_limit_is_exact(answers: Answers) {
-  spec stated = Report(answers).limit
+  spec stated = Report(answers).limit.written
   spec visited = Answers {
     ..answers,
     is_fee_paid: true,

@@ -41,7 +41,7 @@ test "with any finding, the stated limit is the last quote that's accepted" (
   finding: FaultId,
 ) {
   given = Answers { ..each(drawn, with_usual_prices(drawn)), is_fee_paid: true, finding }
-  limit = money.parse(Report(given).limit)
+  limit = money.parse(Report(given).limit.written)
   for quoted in [0, limit else 0, (limit else 0) + 1] {
     report = Report(Answers { ..given, quote: quoted })
     is_within = limit is some(highest) and quoted <= highest
@@ -53,11 +53,11 @@ test "with any finding, the stated limit is the last quote that's accepted" (
 test "a mended machine is run until it dies, so a shorter life can raise the limit" {
   fridge = Answers { ..Answers(:fridge), age: 9, stay: 11, parting: :leave }
   repaired = Answers { ..fridge, was_repaired: [true, false, false, false, false, false] }
-  expect Report(fridge).limit == "$245.53" and Report(repaired).limit == "$266.26"
+  expect Report(fridge).limit.written == "$245.53" and Report(repaired).limit.written == "$266.26"
 }
 
 test "electricity counts only during the stay, even for a machine that's taken along" {
   dryer = Answers { ..Answers(:dryer), age: 10, parting: :bring }
-  expect Report(Answers { ..dryer, stay: 1 }).limit == "$311.43"
-  expect Report(Answers { ..dryer, stay: 5 }).limit == "$162.52"
+  expect Report(Answers { ..dryer, stay: 1 }).limit.written == "$311.43"
+  expect Report(Answers { ..dryer, stay: 5 }).limit.written == "$162.52"
 }

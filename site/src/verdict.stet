@@ -23,7 +23,7 @@ pub view VerdictBar() {
     </span>
     <span>
       <span class="eyebrow">"Highest quote "</span>
-      <strong>{owner.stated.limit}</strong>
+      <strong>{owner.stated.limit.written}</strong>
     </span>
   </a>
 }
@@ -69,9 +69,9 @@ view DiagnosisWorth() {
 view LimitTag() {
   <div class="tag">
     <span class="eyebrow">"Highest quote to accept"</span>
-    <strong id="limit">{owner.stated.limit}</strong>
+    <strong id="limit">{owner.stated.limit.written}</strong>
     <small id="limit-note">
-      if owner.limit is none {
+      if owner.stated.limit.amount is none {
         "Even a free repair would cost more in the end."
       } else if owner.given.is_fee_credited {
         "for the whole bill, before the {money.short(owner.given.fee)} fee comes off"
@@ -79,7 +79,7 @@ view LimitTag() {
         "for the repair alone, whatever the fee was"
       }
     </small>
-    if not owner.given.is_fee_paid and owner.situation.has_lower_limits() {
+    if owner.stated.limit.has_warning {
       <small id="limit-warning">"Some faults have a lower limit. See the table."</small>
     }
   </div>

@@ -23,7 +23,7 @@ pub view QuoteVerdict() {
       is_optional={true}
       on.enter={owner.answer(it => it.quote = value)}
     />
-    if owner.given.quote is some(quoted) and owner.limit is some(limit) {
+    if owner.given.quote is some(quoted) and owner.stated.limit.amount is some(limit) {
       <p id="gap"><strong>{gap(quoted, limit)}</strong></p>
     }
     <MoneyField

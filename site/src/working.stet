@@ -18,7 +18,7 @@ fn entry(item: Str, keep: Int, replace: Int) -> Entry {
 live keeping = outlook.ledger(:repair, owner.given, owner.given.stay)
 live replacing = outlook.ledger(:replace, owner.given, owner.given.stay)
 
-live rival = owner.terms.rival()
+live limit = owner.stated.limit
 
 live entries: List<Entry> = [
   entry("New machines", @keeping.machines, @replacing.machines),
@@ -71,13 +71,13 @@ view Rival() {
   part = words.found_part(owner.given)
 
   <p id="rival">
-    if owner.limit is none {
+    if @limit.amount is none {
       <strong>"Replacing beats any quote."</strong>
-    } else if @rival is :elsewhere(price) {
+    } else if @limit.rival is :elsewhere(price) {
       <strong>"The other repairer sets the limit."</strong>
       " That's {money.exact(price)} for the job and {money.exact(@keeping.total())} for the years after, which is no more than replacing"
       if owner.fitting is none { "." } else { " or fitting the {part} yourself." }
-    } else if @rival is :fit(fitting) {
+    } else if @limit.rival is :fit(fitting) {
       <strong>"Fitting the {part} yourself sets the limit."</strong>
       " It costs {money.exact(fitting.cost)}, which is less than replacing. {fitting_sum(fitting)}"
     } else {
@@ -97,11 +97,11 @@ fn fitting_sum(fitting: Fitting) -> Text {
 }
 
 view Conclusion() {
-  saving = owner.terms.repair_worth()
+  saving = @limit.repair_worth
 
   <p id="saving">
-    if owner.limit is some(limit) {
-      match @rival {
+    if @limit.amount is some(highest) {
+      match @limit.rival {
         :elsewhere(_) => "So not having to go there saves "
         :fit(_) => "So not having to fit it saves "
         else => "So keeping it saves "
@@ -109,7 +109,7 @@ view Conclusion() {
       <strong>{money.exact(saving)}</strong>
       ", which is what a repair is worth."
       if owner.given.is_fee_credited {
-        " The {money.short(owner.given.fee)} credit makes that a quote of {money.exact(limit)}."
+        " The {money.short(owner.given.fee)} credit makes that a quote of {money.exact(highest)}."
       }
     } else {
       "So keeping it costs " <strong>"{money.exact(-saving)} more"</strong> ", before any repair."

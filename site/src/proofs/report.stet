@@ -27,7 +27,7 @@ proof fn the_ribbon_is_on_the_best_reply(answers: Answers, quoted: Cents) {
 }
 
 // The calls for the first `count` faults come to their share of the fee, and what's advised later.
-proof fn the_calls_add_up(situation: plans.Situation, later: fn(Int) -> Int, count: Int) {
+proof fn the_calls_add_up(situation: Situation, later: fn(Int) -> Int, count: Int) {
   spec suspects = situation.suspects
 
   require 0 <= count <= suspects.size
