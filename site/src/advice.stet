@@ -1,7 +1,7 @@
 // Which path is the best bet, before anyone has been paid to look.
 import ./answers { Answers, Warranty }
 import ./catalog { Fault, FaultId, fault_count }
-import ./fitting { Fitting }
+import ./fitting { Fitting, OwnPart }
 import ./money { Cents, Price }
 import ./odds
 import ./outlook
@@ -18,7 +18,7 @@ pub type Advice { pub readonly shown: List<Plan>, pub readonly best: Plan }
 // The paths that the owner could take, whether or not they're shown.
 pub spec fn is_open(situation: Situation, path: Path) -> Bool {
   :try_part(fault, price, _) = path else return true
-  0 <= fault < situation.suspects.size and situation.suspects[fault].part == price
+  0 <= fault < situation.suspects.size and situation.suspects[fault].price_to_try == price
 }
 
 // The plan tries a part that's on offer, at that part's price and with its true cost.
@@ -46,7 +46,7 @@ pub fn advise(situation: Situation) -> Advice {
   claim result.shown.has(plans.diagnose(situation))
 
   // If there's any part to try, the best one is shown between those two.
-  claim if situation.suspects.any(it => it.part is not none) {
+  claim if situation.suspects.any(it => it.price_to_try is not none) {
     result.shown.size == 3 and is_best_part(situation, result.shown[1])
   } else {
     result.shown.size == 2
@@ -84,7 +84,7 @@ pub fn advise(situation: Situation) -> Advice {
 
 // Of all the parts that the owner could try, and what she could do next, the cheapest.
 fn best_part(situation: Situation) -> Plan? {
-  claim (result is not none) == situation.suspects.any(it => it.part is not none)
+  claim (result is not none) == situation.suspects.any(it => it.price_to_try is not none)
   claim if result is some(plan) { is_best_part(situation, plan) }
 
   var candidates = List<Plan>()
@@ -96,7 +96,7 @@ fn best_part(situation: Situation) -> Plan? {
       }
     }
 
-    price = suspect.part else continue
+    price = suspect.price_to_try else continue
     candidates.push(plans.try_part(situation, fault, price, :replace))
     candidates.push(plans.try_part(situation, fault, price, :diagnose))
   }
@@ -120,12 +120,10 @@ pub fn situation_of(answers: Answers) -> Situation {
   Situation {
     suspects: List.filled_by(fault_count, id => Suspect {
       chance: chances[id],
-      bill: bill(faults[id], answers.valid_warranty()),
-      full_bill: bill(faults[id], :expired),
-      // Only one part is tried on a guess, so none is offered after the first has failed.
-      part: if answers.tried is none { own_part(faults[id], answers) } else { none },
-      named_part: named_part(faults[id], id, answers),
-      markup: markup(faults[id], id, answers),
+      usual_bill: bill(faults[id], answers.valid_warranty()),
+      bill_without_warranty: bill(faults[id], :expired),
+      price_to_try: price_to_try(faults[id], answers),
+      part_to_fit: part_to_fit(faults[id], id, answers),
     }),
     success: answers.skill.success,
     fee: Fee { amount: answers.fee, is_credited: answers.is_fee_credited },
@@ -152,7 +150,8 @@ pub fn fitting_of(answers: Answers) -> Fitting? {
     price = answers.part_price else (fault.part * 100)
     later_bill = max(price, fault.part * 100) + fault.labor * 100
     if fault.is_easy and answers.skill != :unwilling and answers.tried != id {
-      result == Fitting(price, answers.skill.success, later_bill, outlook.futures(answers))
+      part = OwnPart { price, later_bill, is_later_bill_usual: price <= fault.part * 100 }
+      result == Fitting(part, answers.skill.success, outlook.futures(answers))
     } else {
       result is none
     }
@@ -175,33 +174,42 @@ pub spec fn is_priced_from(suspect: Suspect, id: Int, answers: Answers) -> Bool 
   covered_part = if is_untouched and answers.warranty != :expired { part } else { 0 }
   covered_labor = if is_untouched and answers.warranty == :full { labor } else { 0 }
   could_fit = fault.is_easy and answers.skill != :unwilling
+  could_try = could_fit and is_untouched
   is_found = answers.is_fee_paid and answers.finding == id
   real_price = if is_found and answers.part_price is some(typed) { typed } else { part }
 
-  suspect.full_bill == part + labor
-    and suspect.bill == part + labor - covered_part - covered_labor
-    and (if could_fit and is_untouched { suspect.part == part } else { suspect.part is none })
+  suspect.bill_without_warranty == part + labor
+    and suspect.usual_bill == part + labor - covered_part - covered_labor
+    and (if could_try { suspect.price_to_try == part } else { suspect.price_to_try is none })
     and if could_fit and answers.tried != id {
-      suspect.named_part == real_price and part + suspect.markup == max(part, real_price)
+      suspect.part_to_fit is some(own)
+        and own.price == real_price
+        and own.later_bill == max(part, real_price) + labor
+        and own.is_later_bill_usual == (own.later_bill == part + labor)
     } else {
-      suspect.named_part is none and suspect.markup == 0
+      suspect.part_to_fit is none
     }
 }
 
-// The table's price of a part, if it's one that the owner would fit herself.
-fn own_part(fault: Fault, answers: Answers) -> Price? {
-  if fault.is_easy and answers.skill != :unwilling { fault.part * 100 } else { none }
+// Only one part is tried on a guess, so none is offered after the first has failed.
+fn price_to_try(fault: Fault, answers: Answers) -> Price? {
+  if would_fit(fault, answers) and answers.tried is none { fault.part * 100 } else { none }
 }
 
-fn named_part(fault: Fault, id: FaultId, answers: Answers) -> Price? {
-  listed = try own_part(fault, answers)
-  if answers.tried == id { return none }
-  if answers.known_fault() == id { answers.part_price else listed } else { listed }
+fn part_to_fit(fault: Fault, id: FaultId, answers: Answers) -> OwnPart? {
+  if not would_fit(fault, answers) or answers.tried == id { return none }
+
+  listed = fault.part * 100
+  price = if answers.known_fault() == id { answers.part_price else listed } else { listed }
+  OwnPart {
+    price,
+    later_bill: max(price, listed) + fault.labor * 100,
+    is_later_bill_usual: price <= listed,
+  }
 }
 
-fn markup(fault: Fault, id: FaultId, answers: Answers) -> Price {
-  price = named_part(fault, id, answers) else return 0
-  max(price - fault.part * 100, 0)
+fn would_fit(fault: Fault, answers: Answers) -> Bool {
+  fault.is_easy and answers.skill != :unwilling
 }
 
 fn bill(fault: Fault, warranty: Warranty) -> Price {
@@ -218,7 +226,8 @@ pub proof fn no_repair_costs_less_than_its_part(answers: Answers, id: FaultId) {
   spec labor = answers.appliance.sheet().faults[id].labor * 100
   claim if situation.fitting(situation.suspects[id]) is some(fitting)
       and fitting.fallback == :repair {
-    fitting.cost_if_not - fitting.cost_if_cured >= fitting.price + labor
+    fitting.cost_if_not - fitting.cost_if_cured >= fitting.part.price + labor
+      and fitting.part.later_bill >= fitting.part.price + labor
   }
 
   claim if answers.known_fault() == id {

@@ -8,7 +8,7 @@ test "the cheapest of the three paths is advised" {
 
 test "the part that's shown is the best bet among them, even if it's dearer or comes later" {
   var two_parts = copy three_faults
-  two_parts.suspects[2].part = 20_00  // With a diagnosis after it, that comes to $785.
+  two_parts.suspects[2].price_to_try = 20_00  // With a diagnosis after it, that comes to $785.
   expect advise(two_parts).shown[1].path == :try_part(0, 40_00, :replace)
   two_parts.suspects.reverse()
   expect advise(two_parts).shown[1].path == :try_part(2, 40_00, :replace)
@@ -16,11 +16,11 @@ test "the part that's shown is the best bet among them, even if it's dearer or c
 
 test "a tie goes to replacing, then to the part, and last to the diagnosis" {
   var tied = copy three_faults
-  tied.suspects[0].part = 105_00
+  tied.suspects[0].price_to_try = 105_00
   expect advise(tied).shown.map(plan => plan.expected_cost()) == [900_00, 845_00, 845_00]
   expect advise(tied).best.path == :try_part(0, 105_00, :replace)
 
-  (tied.suspects[0].part, tied.fee.amount) = (160_00, 155_00)
+  (tied.suspects[0].price_to_try, tied.fee.amount) = (160_00, 155_00)
   expect advise(tied).shown.map(plan => plan.expected_cost()) == [900_00, 900_00, 900_00]
   expect advise(tied).best.path == :replace
 }
@@ -28,8 +28,8 @@ test "a tie goes to replacing, then to the part, and last to the diagnosis" {
 test "a warranty takes the part or the whole bill off, until a part has been tried" {
   (warranty, owed) = each((Warranty.expired, 185_00), (:parts, 130_00), (:full, 0))
   covered = Answers { ..Answers(:washer), warranty }
-  expect situation_of(covered).suspects[0].bill == owed
-  expect situation_of(Answers { ..covered, tried: 1 }).suspects[0].bill == 185_00
+  expect situation_of(covered).suspects[0].usual_bill == owed
+  expect situation_of(Answers { ..covered, tried: 1 }).suspects[0].usual_bill == 185_00
 }
 
 test "no part is offered to someone who'd rather not, or who has tried one" {

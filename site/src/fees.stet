@@ -110,9 +110,11 @@ fn first_bend(situation: Situation, suspect: Suspect, low: Price) -> Price {
   terms = situation.terms(suspect)
   saving = terms.repair_worth()
   if_tried = Terms { ..terms, fitting: none }.repair_worth()
-  after_a_part =
-    min(bend_for(suspect.full_bill, saving, low), bend_for(suspect.full_bill, if_tried, low))
-  min(bend_for(suspect.bill, saving, low), after_a_part)
+  after_a_part = min(
+    bend_for(suspect.bill_without_warranty, saving, low),
+    bend_for(suspect.bill_without_warranty, if_tried, low),
+  )
+  min(bend_for(suspect.usual_bill, saving, low), after_a_part)
 }
 
 fn bend_for(bill: Price, saving: Int, low: Price) -> Price {

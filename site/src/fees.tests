@@ -5,7 +5,7 @@ import ./samples { three_faults }
 
 test "a diagnosis is worth a cent less than would tie it with the next best path" {
   var unwilling = copy three_faults
-  unwilling.suspects[0].part = none
+  unwilling.suspects[0].price_to_try = none
 
   // A free diagnosis would cost $745 in all, and replacing costs $900.
   expect worthwhile(unwilling) == [Span { low: 0, high: 154_99 }]
@@ -17,9 +17,24 @@ test "a diagnosis is worth a cent less than would tie it with the next best path
 test "under a parts warranty, a diagnosis can lose at one fee and win at a higher one" {
   covered = Situation {
     suspects: [
-      Suspect { chance: 250, bill: 170_00, full_bill: 210_00, part: 40_00 },
-      Suspect { chance: 250, bill: 180_00, full_bill: 400_00, part: none },
-      Suspect { chance: 500, bill: 100_00, full_bill: 100_00, part: none },
+      Suspect {
+        chance: 250,
+        usual_bill: 170_00,
+        bill_without_warranty: 210_00,
+        price_to_try: 40_00,
+      },
+      Suspect {
+        chance: 250,
+        usual_bill: 180_00,
+        bill_without_warranty: 400_00,
+        price_to_try: none,
+      },
+      Suspect {
+        chance: 500,
+        usual_bill: 100_00,
+        bill_without_warranty: 100_00,
+        price_to_try: none,
+      },
     ],
     success: 100,
     fee: Fee { amount: 0, is_credited: true },

@@ -3,9 +3,18 @@ import ./answers { Percent }
 import ./money { Cents, Price, divide_rounded }
 import ./quote { Fate, Futures, Total }
 
+// A part that she could buy and fit herself.
+pub data OwnPart {
+  price: Price,
+  // What a repair would cost if the part didn't help, with no warranty, credit or further fee.
+  later_bill: Cents,
+  // That's the table's usual bill, unless her part is dearer than the table's.
+  is_later_bill_usual: Bool,
+}
+
 // The costs are from here on, over the whole stay.
 pub type Fitting {
-  pub readonly price: Price,
+  pub readonly part: OwnPart,
   pub readonly success: Percent,
   // What she does if the part doesn't help.
   pub readonly fallback: Fate,
@@ -18,24 +27,23 @@ pub type Fitting {
     <= 2 * (@success * @cost_if_cured + (100 - @success) * @cost_if_not - 100 * @cost)
     < 100
 
-// A repair after a part that didn't help has no warranty, no credit and no further fee.
-pub fn Fitting.new(price: Price, success: Percent, bill: Cents, futures: Futures) -> Fitting {
+pub fn Fitting.new(part: OwnPart, success: Percent, futures: Futures) -> Fitting {
   claim never panics
   claim terminates
-  claim result.price == price and result.success == success
-  claim result.cost_if_cured == price + futures.keep
-  claim result.cost_if_not == price + min(bill + futures.keep, futures.replace)
-  claim (result.fallback == :repair) == (bill + futures.keep <= futures.replace)
+  claim result.part == part and result.success == success
+  claim result.cost_if_cured == part.price + futures.keep
+  claim result.cost_if_not == part.price + min(part.later_bill + futures.keep, futures.replace)
+  claim (result.fallback == :repair) == (part.later_bill + futures.keep <= futures.replace)
 
   // She never gets the part's price back, and risks no more than that by trying.
-  claim price + min(futures.keep, futures.replace) <= result.cost
-  claim result.cost <= price + max(futures.keep, futures.replace)
+  claim part.price + min(futures.keep, futures.replace) <= result.cost
+  claim result.cost <= part.price + max(futures.keep, futures.replace)
 
-  repaired = bill + futures.keep
-  cost_if_cured = price + futures.keep
-  cost_if_not = price + min(repaired, futures.replace)
+  repaired = part.later_bill + futures.keep
+  cost_if_cured = part.price + futures.keep
+  cost_if_not = part.price + min(repaired, futures.replace)
   Fitting {
-    price,
+    part,
     success,
     fallback: if repaired <= futures.replace { :repair } else { :replace },
     cost_if_cured,

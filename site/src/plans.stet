@@ -1,7 +1,7 @@
 // The paths that the owner can take, and the ways that each can end.
 import ./answers { Percent }
 import ./catalog { fault_count }
-import ./fitting { Fitting }
+import ./fitting { Fitting, OwnPart }
 import ./money { Cents, Price, divide_rounded }
 import ./odds { Chance }
 import ./quote { Choice, Fate, Fee, Futures, Terms, Total }
@@ -9,22 +9,20 @@ import ./quote { Choice, Fate, Fee, Futures, Terms, Total }
 // A fault, as far as money goes.
 pub data Suspect {
   chance: Chance,
-  // What a technician would charge, and what they would if the warranty were void.
-  bill: Price,
-  full_bill: Price,
-  // The price of the part, if the owner could try it on a guess.
-  part: Price?,
-  // And if she could fit it once a technician has named this fault.
-  named_part: Price? = none,
-  // How far that's over the table's price. A repair after a failed fitting costs this much more.
-  markup: Price = 0,
+  // What a technician usually charges her, which is after any warranty.
+  usual_bill: Price,
+  bill_without_warranty: Price,
+  // The price of the part, if she could try it on a guess.
+  price_to_try: Price?,
+  // The part, if she could fit it once a technician has named this fault.
+  part_to_fit: OwnPart? = none,
 }
 
 pub type Suspects = List<Suspect> where it.size <= fault_count
 pub data Situation { suspects: Suspects, success: Percent, fee: Fee, futures: Futures }
 
 pub fn Situation.fitting(self, suspect: Suspect) -> Fitting? {
-  Fitting(try suspect.named_part, @success, suspect.full_bill + suspect.markup, @futures)
+  Fitting(try suspect.part_to_fit, @success, @futures)
 }
 
 // What a quote is weighed against if this is the fault, and no other repairer has been asked.
@@ -36,7 +34,9 @@ pub fn Situation.terms(self, suspect: Suspect) -> Terms {
 pub fn Situation.limit(self, suspect: Suspect) -> Cents? { @terms(suspect).limit() }
 
 // The best reply if this is the fault, and its usual bill is quoted.
-pub fn Situation.reply(self, suspect: Suspect) -> Choice { @terms(suspect).judge(suspect.bill) }
+pub fn Situation.reply(self, suspect: Suspect) -> Choice {
+  @terms(suspect).judge(suspect.usual_bill)
+}
 
 // What the owner does if the part doesn't help.
 pub type Fallback = replace | diagnose
@@ -136,26 +136,26 @@ fn ending_of(fate: Fate) -> Ending {
 // `own_fault_saving` say what a path should cost, and share no code with the plans or with `quote`.
 pub spec fn refusal_cost(situation: Situation, suspect: Suspect) -> Int {
   (keep, replace) = (situation.futures.keep, situation.futures.replace)
-  price = suspect.named_part else return replace
-  if_not_cured = min(suspect.full_bill + suspect.markup + keep, replace)
+  part = suspect.part_to_fit else return replace
+  if_not_cured = min(part.later_bill + keep, replace)
   afterward = situation.success * keep + (100 - situation.success) * if_not_cured
-  min(replace, price + (afterward + 50).floor_div(100))
+  min(replace, part.price + (afterward + 50).floor_div(100))
 }
 
 // What a call to the technician comes to in all, if the owner then does whatever is cheapest.
 pub spec fn call_cost(situation: Situation, suspect: Suspect) -> Int {
-  (fee, bill) = (situation.fee, suspect.bill)
+  (fee, bill) = (situation.fee, suspect.usual_bill)
   paid_if_repaired = if fee.is_credited { max(fee.amount, bill) } else { fee.amount + bill }
   min(paid_if_repaired + situation.futures.keep, fee.amount + refusal_cost(situation, suspect))
 }
 
 // There's no warranty once a part has been tried.
 pub spec fn uncovered(suspect: Suspect) -> Suspect {
-  Suspect { ..suspect, bill: suspect.full_bill }
+  Suspect { ..suspect, usual_bill: suspect.bill_without_warranty }
 }
 
 // Nor is the same part fitted again.
-pub spec fn unfittable(suspect: Suspect) -> Suspect { Suspect { ..suspect, named_part: none } }
+pub spec fn unfittable(suspect: Suspect) -> Suspect { Suspect { ..suspect, part_to_fit: none } }
 
 // What follows a part that didn't help.
 pub spec fn fallback_cost(situation: Situation, fallback: Fallback, suspect: Suspect) -> Int {
@@ -198,10 +198,11 @@ pub spec fn call_weight(
 ) -> Int {
   futures = situation.futures
   highest = situation.limit(suspect)
-  is_accepted = highest is some(limit) and suspect.bill <= limit
+  is_accepted = highest is some(limit) and suspect.usual_bill <= limit
   is_fitted = not is_accepted and refusal_cost(situation, suspect) < futures.replace
-  later_bill = suspect.full_bill + suspect.markup
-  is_repaired = is_accepted or (is_fitted and later_bill + futures.keep <= futures.replace)
+  is_worth_later_bill =
+    suspect.part_to_fit is some(part) and part.later_bill + futures.keep <= futures.replace
+  is_repaired = is_accepted or (is_fitted and is_worth_later_bill)
   cured = if is_fitted { weight * situation.success / 100 } else { 0 }
   match ending {
     :fixed_by_owner => cured
@@ -299,7 +300,7 @@ pub fn try_part(situation: Situation, fault: Int, price: Price, fallback: Fallba
   if situation.suspects.get(fault) is some(own) {
     // The part may cure its own fault, and isn't fitted again if it doesn't.
     cured = own.chance * situation.success
-    tried = Suspect { ..own, named_part: none }
+    tried = Suspect { ..own, part_to_fit: none }
     outcomes[fault] = fall_back(situation, price, fallback, tried, own.chance * 100 - cured)
     cost = price + situation.futures.keep
     outcomes.insert(fault, Outcome { ending: :fixed_by_owner, weight: cured, cost })
@@ -339,7 +340,8 @@ fn fall_back(
 
   afterward = match fallback {
     :replace => Outcome { ending: :replaced, weight, cost: situation.futures.replace }
-    :diagnose => visit(situation, Suspect { ..suspect, bill: suspect.full_bill }, weight)
+    :diagnose =>
+      visit(situation, Suspect { ..suspect, usual_bill: suspect.bill_without_warranty }, weight)
   }
 
   Outcome { ..afterward, cost: price + afterward.cost }
@@ -359,8 +361,8 @@ fn visit(situation: Situation, suspect: Suspect, weight: Weight) -> Outcome {
   claim result.cost >= situation.fee.amount + min(situation.futures.keep, situation.futures.replace)
 
   terms = situation.terms(suspect)
-  choice = terms.judge(suspect.bill)
-  cost = terms.fee.amount + terms.cost_of(choice, suspect.bill)
+  choice = terms.judge(suspect.usual_bill)
+  cost = terms.fee.amount + terms.cost_of(choice, suspect.usual_bill)
   match choice {
     :repair => Outcome { ending: :repaired, weight, cost }
     :replace => Outcome { ending: :replaced, weight, cost }

@@ -1,4 +1,4 @@
-import ./samples { three_faults }
+import ./samples { own_part, three_faults }
 
 test "a diagnosis leads to a repair only where that pays" {
   plan = diagnose(three_faults)
@@ -22,7 +22,7 @@ test "a part is paid for whether or not it helps" {
 
 test "a warranty pays the technician, unless a part was tried first" {
   var covered = copy three_faults
-  for edit suspect in covered.suspects { suspect.bill = 0 }
+  for edit suspect in covered.suspects { suspect.usual_bill = 0 }
   expect diagnose(covered).expected_cost() == 600_00
   expect try_part(covered, 0, 40_00, :diagnose).expected_cost() == 785_00
 }
@@ -30,7 +30,13 @@ test "a warranty pays the technician, unless a part was tried first" {
 test "a plan repairs at the limit, and not at a cent more" {
   (bill, ending) = each((400_00, Ending.repaired), (400_01, :replaced))
   var borderline = copy three_faults
-  borderline.suspects[2] = Suspect { chance: 200, bill, full_bill: bill, part: none }
+  borderline.suspects[2] = Suspect {
+    chance: 200,
+    usual_bill: bill,
+    bill_without_warranty: bill,
+    price_to_try: none,
+  }
+
   plan = each(diagnose(borderline), try_part(borderline, 0, 40_00, :diagnose))
   expect plan.outcomes.last()?.ending == ending
 }
@@ -39,7 +45,8 @@ test "a plan repairs at the limit, and not at a cent more" {
 // third's comes to 90 + 0.8 × 500 + 0.2 × 900, which is $670 against $900.
 fn two_to_fit() -> Situation {
   var situation = copy three_faults
-  (situation.suspects[0].named_part, situation.suspects[2].named_part) = (40_00, 90_00)
+  situation.suspects[0].part_to_fit = own_part(40_00, 150_00)
+  situation.suspects[2].part_to_fit = own_part(90_00, 600_00)
   situation
 }
 

@@ -1,6 +1,6 @@
 // The replies to a technician's quote, which of them is best, and the highest quote to accept.
 import ./answers { Percent }
-import ./fitting { Fitting }
+import ./fitting { Fitting, OwnPart }
 import ./money { Cents, Price }
 
 // A cost in cents over the whole stay. It's below zero if the machine is worth more at the end
@@ -127,11 +127,10 @@ pub proof fn a_credit_is_only_a_discount(quote: Cents, amount: Price, terms: Ter
 pub proof fn no_credit_saves_a_money_pit(
   quote: Cents,
   terms: Terms,
-  price: Price,
+  part: OwnPart,
   success: Percent,
-  bill: Cents,
 ) {
-  spec fitting = Fitting(price, success, bill, terms.futures)
+  spec fitting = Fitting(part, success, terms.futures)
   claim if terms.futures.keep > terms.futures.replace {
     Terms { ..terms, fitting: none }.judge(quote) == :replace
       and Terms { ..terms, fitting }.judge(quote) == :replace

@@ -1,3 +1,5 @@
+import ./samples { own_part }
+
 const futures = Futures { keep: 400_00, replace: 700_00 }
 
 const sunk = Terms {
@@ -31,7 +33,7 @@ test "there's no limit if keeping costs more even with a free repair" {
 }
 
 test "a cheaper fitting sets the limit, and a tie goes to the quote" {
-  fitting = Fitting(25_00, 70, 150_00, futures)
+  fitting = Fitting(own_part(25_00, 150_00), 70, futures)
   terms = Terms { ..credited, fitting }
   expect Terms { ..sunk, fitting }.limit() == 70_00 and terms.limit() == 159_00
   expect terms.judge(159_00) == :repair
@@ -39,7 +41,7 @@ test "a cheaper fitting sets the limit, and a tie goes to the quote" {
 }
 
 test "a fitting that ties with replacing isn't advised" {
-  fitting = Fitting(255_00, 70, 150_00, futures)
+  fitting = Fitting(own_part(255_00, 150_00), 70, futures)
   expect fitting.cost == futures.replace
   expect Terms { ..sunk, fitting }.judge(300_01) == :replace
 }
@@ -52,7 +54,7 @@ test "a cheaper repairer sets the limit, and a tie goes to the quote" {
 }
 
 test "the other repairer wins a tie with replacing or fitting, and loses by a cent" {
-  fitting = Fitting(25_00, 70, 150_00, futures)
+  fitting = Fitting(own_part(25_00, 150_00), 70, futures)
   expect Terms { ..sunk, other_price: 300_00 }.judge(480_00) == :elsewhere(300_00)
   expect Terms { ..sunk, other_price: 300_01 }.judge(480_00) == :replace
   expect Terms { ..sunk, fitting, other_price: 70_00 }.judge(480_00) == :elsewhere(70_00)

@@ -136,7 +136,7 @@ pub fn fault_rows(answers: Answers) -> List<Row> {
   spec unpriced = situation_of(Answers { ..answers, quote: none, other_price: none })
   claim every id, row in result {
     if answers.is_fee_paid and answers.finding == id {
-      quoted = Answers { ..answers, quote: answers.quote else unpriced.suspects[id].bill }
+      quoted = Answers { ..answers, quote: answers.quote else unpriced.suspects[id].usual_bill }
       row.limit == limit_for(answers)
         and words.choice_title(row.reply, quoted) == Report(quoted).title
     } else {
@@ -153,7 +153,7 @@ pub fn fault_rows(answers: Answers) -> List<Row> {
     }
 
     terms = terms_of(answers)
-    Row { limit: terms.limit(), reply: terms.judge(answers.quote else suspect.bill) }
+    Row { limit: terms.limit(), reply: terms.judge(answers.quote else suspect.usual_bill) }
   })
 }
 
@@ -322,7 +322,7 @@ pub proof fn another_price_only_adds_a_card(answers: Answers, price: Cents) {
 // The answers once the technician has found this fault and quoted its usual bill, and before she
 // has asked anyone else.
 pub spec fn with_usual_quote(answers: Answers, fault: FaultId) -> Answers {
-  bill = situation_of(answers).suspects[fault].bill
+  bill = situation_of(answers).suspects[fault].usual_bill
   Answers {
     ..answers,
     is_fee_paid: true,

@@ -25,7 +25,7 @@ test "a diagnosis costs what the page will later advise" (drawn: Answers) {
       is_fee_paid: true,
       finding: id,
       part_price: none,
-      quote: suspects[id].bill,
+      quote: suspects[id].usual_bill,
       other_price: none,
     }
 

@@ -20,7 +20,7 @@ live lines = List.filled_by(fault_count, id => {
     id,
     name: owner.sheet.faults[id].name,
     chance: suspect.chance,
-    bill: suspect.bill,
+    bill: suspect.usual_bill,
     limit: @rows[id].limit,
     choice: label(@rows[id].reply),
   }

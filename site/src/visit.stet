@@ -55,7 +55,7 @@ view PartPrice() {
   <MoneyField
     label="The part, if you buy it yourself"
     amount={owner.given.part_price}
-    until_typed={fitting.price}
+    until_typed={fitting.part.price}
     most={money.max_price}
     on.enter={owner.answer(it => it.part_price = value)}
   />
@@ -64,7 +64,7 @@ view PartPrice() {
 view UsualBill() {
   found = owner.given.known_fault() else return
   quoted = owner.given.quote else return
-  bill = owner.situation.suspects[found].bill
+  bill = owner.situation.suspects[found].usual_bill
 
   <p id="usual">
     if quoted == bill { "The quote is just" } else { "The quote is {distance(quoted, bill)}" }
@@ -105,14 +105,13 @@ pub view QuoteChoices() {
 }
 
 view FittingSteps(fitting: Fitting) {
-  found = owner.given.known_fault() else return
-  bill = money.short(fitting.cost_if_not - fitting.cost_if_cured)
+  bill = money.short(fitting.part.later_bill)
 
   <p class="steps muted">
-    "Fit the {money.short(fitting.price)} part yourself. If that fails, "
+    "Fit the {money.short(fitting.part.price)} part yourself. If that fails, "
     if fitting.fallback == :replace {
       "replace the machine."
-    } else if owner.situation.suspects[found].markup == 0 {
+    } else if fitting.part.is_later_bill_usual {
       "pay the usual {bill} bill, with no warranty or credit."
     } else {
       "pay a bill of {bill}, with no warranty or credit."

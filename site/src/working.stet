@@ -92,7 +92,7 @@ view Rival() {
 fn fitting_sum(fitting: Fitting) -> Text {
   risk = money.exact(fitting.cost - fitting.cost_if_cured)
   loss = money.exact(fitting.cost_if_not - fitting.cost_if_cured)
-  "That's {money.exact(fitting.price)} for the part, {money.exact(@keeping.total())} for the years after, "
+  "That's {money.exact(fitting.part.price)} for the part, {money.exact(@keeping.total())} for the years after, "
     + "and {risk} for a {100 - fitting.success}% risk of paying {loss} more."
 }
 

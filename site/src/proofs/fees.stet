@@ -19,7 +19,7 @@ spec fn excess(situation: Situation, path: Path, fee: Price) -> Int {
 proof fn call_rises_evenly(situation: Situation, suspect: Suspect, low: Price, fee: Price) {
   spec saving = situation.terms(suspect).repair_worth()
 
-  require low <= fee < bend_for(suspect.bill, saving, low)
+  require low <= fee < bend_for(suspect.usual_bill, saving, low)
 
   claim call_cost(with_fee(situation, fee + 1), suspect)
       - call_cost(with_fee(situation, fee), suspect)

@@ -13,8 +13,8 @@ proof fn a_call_gets_the_later_advice(answers: Answers, fault: FaultId) {
   visited = with_usual_quote(answers, fault)
   prove situation_of(visited).futures == situation.futures
   prove fitting_of(visited) == situation.fitting(suspect)
-  the_ribbon_is_on_the_best_reply(visited, suspect.bill)
-  prove situation.terms(suspect).cost_of(situation.reply(suspect), suspect.bill)
+  the_ribbon_is_on_the_best_reply(visited, suspect.usual_bill)
+  prove situation.terms(suspect).cost_of(situation.reply(suspect), suspect.usual_bill)
     == plans.call_cost(situation, suspect) - answers.fee
 }
 
