@@ -1,6 +1,6 @@
 import ./answers { Answers }
 import ./catalog
-import ./quote { Futures }
+import ./outlook { Futures }
 import ./samples { three_faults }
 
 test "a diagnosis is worth a cent less than would tie it with the next best path" {

@@ -1,7 +1,7 @@
 // What it costs the owner to fit a part herself, once the technician has named its fault.
 import ./answers { Percent }
-import ./money { Cents, Price, divide_rounded }
-import ./quote { Fate, Futures, Total }
+import ./money { Cents, Price, Total, divide_rounded }
+import ./outlook { Fate, Futures }
 
 // A part that she could buy and fit herself.
 pub data OwnPart {

@@ -11,6 +11,10 @@ pub const max_cents = 999_999_999
 pub type Price = Int where 0 <= it <= max_price
 pub type Cents = Int where 0 <= it <= max_cents
 
+// A part, a fee, a bill and the stay together, which can be below zero. The bounds show that no sum
+// can overflow.
+pub type Total = Int where -max_cents <= it <= max_cents
+
 type Usd = Decimal(2)
 
 // Divides to the nearest whole number. A half goes up.

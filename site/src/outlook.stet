@@ -2,7 +2,16 @@
 import ./answers { Age, Answers, max_stay }
 import ./lifespan { Lifespan, Months, lifespan_count, whole }
 import ./money { divide_rounded }
-import ./quote { Fate, Futures }
+
+// A cost in cents over the whole stay. It's below zero if the machine is worth more at the end
+// than was spent on it.
+pub type Cost = Int where -100_000_000 <= it <= 100_000_000
+
+// What the stay costs with the old machine working again, and with a new one bought today.
+pub data Futures { keep: Cost, replace: Cost }
+
+// What becomes of the machine.
+pub type Fate = repair | replace
 
 // No stay uses up more of the dearest machines than this, and its electricity costs less.
 pub type Outlay = Int where 0 <= it <= lifespan.max_machines * money.max_price

@@ -2,9 +2,10 @@
 import ./answers { Percent }
 import ./catalog { fault_count }
 import ./fitting { Fitting, OwnPart }
-import ./money { Cents, Price, divide_rounded }
+import ./money { Cents, Price, Total, divide_rounded }
 import ./odds { Chance }
-import ./quote { Choice, Fate, Fee, Futures, Terms, Total }
+import ./outlook { Fate, Futures }
+import ./quote { Choice, Fee, Terms }
 
 // A fault, as far as money goes.
 pub data Suspect {

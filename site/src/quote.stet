@@ -2,21 +2,9 @@
 import ./answers { Percent }
 import ./fitting { Fitting, OwnPart }
 import ./money { Cents, Price }
-
-// A cost in cents over the whole stay. It's below zero if the machine is worth more at the end
-// than was spent on it.
-pub type Cost = Int where -100_000_000 <= it <= 100_000_000
-
-// A part, a fee, a bill and the stay together. The bounds show that no sum can overflow.
-pub type Total = Int where -money.max_cents <= it <= money.max_cents
-
-// What the stay costs with the old machine working again, and with a new one bought today.
-pub data Futures { keep: Cost, replace: Cost }
+import ./outlook { Futures }
 
 pub data Fee { amount: Price, is_credited: Bool }
-
-// What becomes of the machine.
-pub type Fate = repair | replace
 
 // A reply to a quote. To go `elsewhere` is to have another repairer do the job, at that price.
 pub type Choice = repair | replace | fit(Fitting) | elsewhere(price: Cents)

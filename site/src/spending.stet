@@ -1,9 +1,8 @@
 // How a plan's expected cost is spread over the years.
 import ./answers { Answers }
 import ./money
-import ./outlook { Years }
+import ./outlook { Fate, Years }
 import ./plans { Plan, whole_weight }
-import ./quote { Fate }
 
 // What's been spent today, then by the end of each year, and last after moving out.
 pub fn running_totals(plan: Plan, answers: Answers) -> List<Int> {
