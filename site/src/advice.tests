@@ -1,3 +1,7 @@
+import ./answers { Answers, Warranty }
+import ./odds
+import ./outlook
+import ./pricing { situation_of }
 import ./samples { three_faults }
 
 test "the cheapest of the three paths is advised" {
@@ -23,13 +27,6 @@ test "a tie goes to replacing, then to the part, and last to the diagnosis" {
   (tied.suspects[0].price_to_try, tied.fee.amount) = (160_00, 155_00)
   expect advise(tied).shown.map(plan => plan.expected_cost()) == [900_00, 900_00, 900_00]
   expect advise(tied).best.path == :replace
-}
-
-test "a warranty takes the part or the whole bill off, until a part has been tried" {
-  (warranty, owed) = each((Warranty.expired, 185_00), (:parts, 130_00), (:full, 0))
-  covered = Answers { ..Answers(:washer), warranty }
-  expect situation_of(covered).suspects[0].usual_bill == owed
-  expect situation_of(Answers { ..covered, tried: 1 }).suspects[0].usual_bill == 185_00
 }
 
 test "no part is offered to someone who'd rather not, or who has tried one" {

@@ -2,11 +2,13 @@
 //
 // They needn't be one range. If a warranty covers the part and the fee is credited, a higher fee
 // can leave a diagnosis costing the same, while it adds to the cost of trying a part first.
-import ./advice { advise, is_open, situation_of }
+import ./advice { advise, is_open }
 import ./answers { Answers }
 import ./money { Price, max_price }
-import ./plans { Path, Situation, Suspect, call_cost, path_cost }
+import ./plans { Path, call_cost, path_cost }
+import ./pricing { situation_of }
 import ./quote { Fee, Terms }
+import ./situation { Situation, Suspect }
 
 part proofs/fees
 
@@ -46,7 +48,7 @@ pub proof fn a_typed_fee_gets_the_promised_advice(answers: Answers, fee: Price) 
     == covers(worthwhile(situation_of(answers)), fee)
 
   typed = Fee { amount: fee, is_credited: answers.is_fee_credited }
-  advice.a_visit_changes_only_the_fee(answers, typed, answers.is_fee_paid, answers.quote)
+  pricing.a_visit_changes_only_the_fee(answers, typed, answers.is_fee_paid, answers.quote)
 }
 
 pub spec fn covers(spans: [Span], fee: Int) -> Bool {

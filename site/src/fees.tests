@@ -58,8 +58,8 @@ test "a diagnosis can be worth any fee that can be typed" {
 
 test "a diagnosis is advised at just the fees that are stated" (drawn: Answers, fee: u16) {
   given = Answers { ..drawn, price: each(drawn.price, 850_00) }
-  is_stated = worthwhile(advice.situation_of(given)).any(span => span.low <= fee <= span.high)
-  expect (advise(advice.situation_of(Answers { ..given, fee })).best.path == :diagnose) == is_stated
+  is_stated = worthwhile(situation_of(given)).any(span => span.low <= fee <= span.high)
+  expect (advise(situation_of(Answers { ..given, fee })).best.path == :diagnose) == is_stated
 }
 
 test "the stated fees end where the advice changes, at any age and with any warranty" {
@@ -70,11 +70,10 @@ test "the stated fees end where the advice changes, at any age and with any warr
     skill: each(:beginner, :handy),
   }
 
-  spans = worthwhile(advice.situation_of(given))
+  spans = worthwhile(situation_of(given))
   edges = spans.flat_map(it => [max(it.low - 1, 0), it.low, it.high, it.high + 1])
   for fee in edges + List.filled_by(100, i => i * 5_00) {
     is_stated = spans.any(span => span.low <= fee <= span.high)
-    expect (advise(advice.situation_of(Answers { ..given, fee })).best.path == :diagnose)
-      == is_stated
+    expect (advise(situation_of(Answers { ..given, fee })).best.path == :diagnose) == is_stated
   }
 }

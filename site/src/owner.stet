@@ -1,10 +1,11 @@
 // The page's state: what the owner has answered, and what follows from that.
 import storage
-import ./advice { advise, fitting_of, situation_of }
+import ./advice { advise }
 import ./answers { Answers }
 import ./catalog { Appliance, FaultId }
 import ./history { History, Offer }
 import ./notebook { Notebook }
+import ./pricing { fitting_of, situation_of }
 import ./report { Report }
 import ./words
 

@@ -1,43 +1,10 @@
 // The paths that the owner can take, and the ways that each can end.
-import ./answers { Percent }
 import ./catalog { fault_count }
-import ./fitting { Fitting, OwnPart }
-import ./money { Cents, Price, Total, divide_rounded }
+import ./fitting { Fitting }
+import ./money { Price, Total, divide_rounded }
 import ./odds { Chance }
-import ./outlook { Fate, Futures }
-import ./quote { Choice, Fee, Terms }
-
-// A fault, as far as money goes.
-pub data Suspect {
-  chance: Chance,
-  // What a technician usually charges her, which is after any warranty.
-  usual_bill: Price,
-  bill_without_warranty: Price,
-  // The price of the part, if she could try it on a guess.
-  price_to_try: Price?,
-  // The part, if she could fit it once a technician has named this fault.
-  part_to_fit: OwnPart? = none,
-}
-
-pub type Suspects = List<Suspect> where it.size <= fault_count
-pub data Situation { suspects: Suspects, success: Percent, fee: Fee, futures: Futures }
-
-pub fn Situation.fitting(self, suspect: Suspect) -> Fitting? {
-  Fitting(try suspect.part_to_fit, @success, @futures)
-}
-
-// What a quote is weighed against if this is the fault, and no other repairer has been asked.
-pub fn Situation.terms(self, suspect: Suspect) -> Terms {
-  Terms { fee: @fee, futures: @futures, fitting: @fitting(suspect), other_price: none }
-}
-
-// The highest quote to accept if this is the fault.
-pub fn Situation.limit(self, suspect: Suspect) -> Cents? { @terms(suspect).limit() }
-
-// The best reply if this is the fault, and its usual bill is quoted.
-pub fn Situation.reply(self, suspect: Suspect) -> Choice {
-  @terms(suspect).judge(suspect.usual_bill)
-}
+import ./outlook { Fate }
+import ./situation { Situation, Suspect }
 
 // What the owner does if the part doesn't help.
 pub type Fallback = replace | diagnose

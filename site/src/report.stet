@@ -1,11 +1,13 @@
 // The advice, the limits and the cards, just as the page states them. The views only draw these.
-import ./advice { Advice, advise, fitting_of, situation_of, terms_of }
+import ./advice { Advice, advise }
 import ./answers { Answers }
 import ./catalog { FaultId, Sheet, fault_count }
 import ./money { Cents }
 import ./odds
-import ./plans { Path, Plan, Situation }
+import ./plans { Path, Plan }
+import ./pricing { fitting_of, situation_of, terms_of }
 import ./quote { Choice, Terms }
+import ./situation { Situation }
 import ./words
 
 part proofs/report
@@ -259,7 +261,7 @@ pub proof fn a_paid_fee_changes_nothing(answers: Answers) {
   claim Report(answers) == Report(Answers { ..answers, fee: 0 })
 
   free = quote.Fee { amount: 0, is_credited: false }
-  advice.a_visit_changes_only_the_fee(answers, free, true, answers.quote)
+  pricing.a_visit_changes_only_the_fee(answers, free, true, answers.quote)
 }
 
 // A finding and its part's price count only after the visit.

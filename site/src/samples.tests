@@ -1,8 +1,8 @@
 import ./fitting { OwnPart }
 import ./money { Cents, Price }
 import ./outlook { Futures }
-import ./plans { Situation, Suspect }
 import ./quote { Fee }
+import ./situation { Situation, Suspect }
 
 // Half of the time it's a cheap fault with a $40 part. The limit is $400, so the third fault isn't
 // worth repairing.

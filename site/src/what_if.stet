@@ -1,8 +1,9 @@
 // A map of the best bet at every age and length of stay, with the other answers as they are.
-import ./advice { advise, situation_of }
+import ./advice { advise }
 import ./answers { Age, Answers, Stay, max_age, max_stay }
 import ./owner
 import ./plans { Path }
+import ./pricing { situation_of }
 import ./words
 
 // The map doesn't depend on these two answers, so their sliders needn't make it be worked out
