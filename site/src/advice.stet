@@ -1,6 +1,8 @@
 // Which path is the best bet, before anyone has been paid to look.
-import ./plans { Path, Plan, path_cost }
+import ./planner
+import ./plans { Path, Plan }
 import ./situation { Situation }
+import ./specs/path_costs { path_cost }
 
 // Only this file can make an Advice, and the page draws its paths from nothing else.
 pub type Advice { pub readonly shown: List<Plan>, pub readonly best: Plan }
@@ -36,8 +38,8 @@ pub spec fn is_best_part(situation: Situation, plan: Plan) -> Bool {
 pub fn advise(situation: Situation) -> Advice {
   claim never panics
   claim terminates
-  claim result.shown.has(plans.replace_now(situation))
-  claim result.shown.has(plans.diagnose(situation))
+  claim result.shown.has(planner.replace_now(situation))
+  claim result.shown.has(planner.diagnose(situation))
 
   // If there's any part to try, the best one is shown between those two.
   claim if situation.suspects.any(it => it.price_to_try is not none) {
@@ -68,9 +70,9 @@ pub fn advise(situation: Situation) -> Advice {
   claim result.best.path == :replace
     or result.best.weighted_cost() < situation.futures.replace * plans.whole_weight
 
-  var shown: List<Plan> = [plans.replace_now(situation)]
+  var shown: List<Plan> = [planner.replace_now(situation)]
   if best_part(situation) is some(plan) { shown.push(plan) }
-  shown.push(plans.diagnose(situation))
+  shown.push(planner.diagnose(situation))
 
   best = shown.min_by(plan => plan.weighted_cost()) else never
   Advice { shown, best }
@@ -91,8 +93,8 @@ fn best_part(situation: Situation) -> Plan? {
     }
 
     price = suspect.price_to_try else continue
-    candidates.push(plans.try_part(situation, fault, price, :replace))
-    candidates.push(plans.try_part(situation, fault, price, :diagnose))
+    candidates.push(planner.try_part(situation, fault, price, :replace))
+    candidates.push(planner.try_part(situation, fault, price, :diagnose))
   }
 
   candidates.min_by(plan => plan.weighted_cost())

@@ -5,10 +5,11 @@
 import ./advice { advise, is_open }
 import ./answers { Answers }
 import ./money { Price, max_price }
-import ./plans { Path, call_cost, path_cost }
+import ./plans { Path }
 import ./pricing { situation_of }
 import ./quote { Fee, Terms }
 import ./situation { Situation, Suspect }
+import ./specs/path_costs { call_cost, fallback_cost, own_fault_saving, path_cost }
 
 part proofs/fees
 

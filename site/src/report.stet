@@ -8,6 +8,7 @@ import ./plans { Path, Plan }
 import ./pricing { fitting_of, situation_of, terms_of }
 import ./quote { Choice, Terms }
 import ./situation { Situation }
+import ./specs/path_costs { call_cost, path_cost }
 import ./words
 
 part proofs/report
@@ -365,7 +366,7 @@ pub proof fn a_diagnosis_costs_what_is_later_advised(answers: Answers) {
   prove every id in 0..fault_count {
     later_cost(answers, id)
       == situation.suspects[id].chance
-        * (plans.call_cost(situation, situation.suspects[id]) - answers.fee)
+        * (call_cost(situation, situation.suspects[id]) - answers.fee)
   } by {
     a_call_gets_the_later_advice(answers, id)
   }

@@ -1,3 +1,4 @@
+import ./planner
 import ./pricing { situation_of }
 
 test "an axis has round steps, and takes in zero" {
@@ -8,7 +9,7 @@ test "an axis has round steps, and takes in zero" {
 
 test "today's spending is the bills and the new machines that a plan leads to" {
   given = Answers { appliance: :washer, price: 720_00 }
-  totals = running_totals(plans.diagnose(situation_of(given)), given)
+  totals = running_totals(planner.diagnose(situation_of(given)), given)
   expect totals.size == 7
   expect totals[0] == 334_04  // That's 204.60 + 0.16 × (89 + 720).
   expect totals[1] == 381_62  // A year adds 0.84 × 49.10 + 0.16 × 39.60.
@@ -22,5 +23,5 @@ test "a fitting that fails and leads to a new machine counts in today's spending
   }
 
   // That's 89 + 25 + 0.3 × 700, and the half cent by which the fitting's cost was rounded up.
-  expect running_totals(plans.diagnose(situation), given)[0] == 324_01
+  expect running_totals(planner.diagnose(situation), given)[0] == 324_01
 }

@@ -69,12 +69,12 @@ proof fn path_rises_evenly(situation: Situation, path: Path, low: Price, fee: Pr
     }
     :try_part(fault, price, fallback) => {
       prove every it in situation.suspects {
-        plans.fallback_cost(a, fallback, it) - plans.fallback_cost(b, fallback, it)
-          == plans.fallback_cost(c, fallback, it) - plans.fallback_cost(d, fallback, it)
+        fallback_cost(a, fallback, it) - fallback_cost(b, fallback, it)
+          == fallback_cost(c, fallback, it) - fallback_cost(d, fallback, it)
       }
 
-      prove plans.own_fault_saving(a, fault, fallback) - plans.own_fault_saving(b, fault, fallback)
-        == plans.own_fault_saving(c, fault, fallback) - plans.own_fault_saving(d, fault, fallback)
+      prove own_fault_saving(a, fault, fallback) - own_fault_saving(b, fault, fallback)
+        == own_fault_saving(c, fault, fallback) - own_fault_saving(d, fault, fallback)
     }
   }
 }

@@ -7,15 +7,14 @@ proof fn a_call_gets_the_later_advice(answers: Answers, fault: FaultId) {
 
   spec situation = situation_of(answers)
   spec suspect = situation.suspects[fault]
-  claim later_cost(answers, fault)
-    == suspect.chance * (plans.call_cost(situation, suspect) - answers.fee)
+  claim later_cost(answers, fault) == suspect.chance * (call_cost(situation, suspect) - answers.fee)
 
   visited = with_usual_quote(answers, fault)
   prove situation_of(visited).futures == situation.futures
   prove fitting_of(visited) == situation.fitting(suspect)
   the_ribbon_is_on_the_best_reply(visited, suspect.usual_bill)
   prove situation.terms(suspect).cost_of(situation.reply(suspect), suspect.usual_bill)
-    == plans.call_cost(situation, suspect) - answers.fee
+    == call_cost(situation, suspect) - answers.fee
 }
 
 proof fn the_ribbon_is_on_the_best_reply(answers: Answers, quoted: Cents) {
@@ -32,13 +31,12 @@ proof fn the_calls_add_up(situation: Situation, later: fn(Int) -> Int, count: In
 
   require 0 <= count <= suspects.size
   require every id in 0..count {
-    later(id)
-      == suspects[id].chance * (plans.call_cost(situation, suspects[id]) - situation.fee.amount)
+    later(id) == suspects[id].chance * (call_cost(situation, suspects[id]) - situation.fee.amount)
   }
 
   decreases count
 
-  claim suspects[..count].sum(it => it.chance * 100 * plans.call_cost(situation, it))
+  claim suspects[..count].sum(it => it.chance * 100 * call_cost(situation, it))
     == 100 * (
       suspects[..count].sum(it => it.chance) * situation.fee.amount
         + range_list(0, count).sum(later)
@@ -50,7 +48,7 @@ proof fn the_calls_add_up(situation: Situation, later: fn(Int) -> Int, count: In
 proof fn the_card_rounds_the_diagnosis(answers: Answers) {
   require not answers.is_fee_paid
 
-  spec exact = plans.path_cost(situation_of(answers), :diagnose)
+  spec exact = path_cost(situation_of(answers), :diagnose)
   claim every card in Report(answers).cards {
     if card.subject is :plan(plan) and plan.path == :diagnose {
       -plans.whole_weight <= 2 * (exact - plans.whole_weight * card.cost) < plans.whole_weight

@@ -1,4 +1,5 @@
 import ./samples { own_part, three_faults }
+import ./plans { Branch }
 import ./quote { Fee }
 
 test "a diagnosis leads to a repair only where that pays" {
