@@ -1,25 +1,17 @@
 // What one answer does to the others, and what the page says of it.
-import json
-import test_tabs { BrowserTab, css, open_blank_tab }
-import ./notebook { Notebook }
+import test_tabs { BrowserTab, css }
 import ./steps {
-  credit_switch, finding_field, notices, open_with_finding, other_field, part_field, quote_field,
-  text, tried_field,
+  after_visit, before_visit, credit_switch, finding_field, fitted_button, no_finding, notices,
+  open_with, open_with_finding, open_with_prices, other_field, part_field, quote_field,
+  saved_answers, store_answers, text, tried_field,
 }
 
 with test_tabs
 
-fn open_with_both_prices(fault: Str) -> BrowserTab {
-  tab = open_with_finding(fault)
-  tab.type(quote_field, "480")
-  tab.type(other_field, "350")
-  tab
-}
-
 fn prices(tab: BrowserTab) -> List<Text> { [tab.value(quote_field), tab.value(other_field)] }
 
 test "choosing the found part as tried clears both prices and the credit, and can be undone" {
-  tab = open_with_both_prices("Drive belt")
+  tab = open_with_prices("Drive belt", "350", :with_credit)
   tab.focus(tried_field)
   tab.type(tried_field, "Drive belt")
   expect prices(tab) == ["", ""] and not tab.is_checked(credit_switch)
@@ -40,13 +32,13 @@ test "choosing the found part as tried clears both prices and the credit, and ca
 }
 
 test "choosing another part, or choosing before the visit, only records it" {
-  tab = open_with_both_prices("Drive belt")
+  tab = open_with_prices("Drive belt", "350", :with_credit)
   tab.type(tried_field, "Drain pump")
   expect tab.value(tried_field) == "0" and text(tab, "#limit") == "$159.00"
 
-  tab.click("Nobody has looked yet")
+  tab.click(before_visit)
   tab.type(tried_field, "Drive belt")
-  tab.click("I've paid for a diagnosis")
+  tab.click(after_visit)
   expect tab.value(tried_field) == "2" and prices(tab) == ["480", "350"]
   expect tab.is_checked(credit_switch) and notices(tab).is_empty()
 }
@@ -55,11 +47,7 @@ test "a free quote goes with the warranty, and either notice says that it's void
   tab = open_with_finding("Drive belt")
   tab.click("Parts and labor")
   tab.type(quote_field, "0")
-  if each(true, false) {
-    tab.type(tried_field, "Drive belt")
-  } else {
-    tab.click("I fitted it, and it didn't help")
-  }
+  if each(true, false) { tab.type(tried_field, "Drive belt") } else { tab.click(fitted_button) }
 
   expect tab.value(quote_field) == ""
   expect notices(tab) == [
@@ -75,10 +63,8 @@ test "the notice names only what there was to clear" {
   expect notices(tab) == ["The drive belt now counts as tried.{cleared}"]
 }
 
-const unnamed = "Not sure, or something else"
-
 test "naming the fault says that the other price was cleared, and Undo brings it back" {
-  tab = open_with_both_prices(unnamed)
+  tab = open_with_prices(no_finding, "350", :with_credit)
   expect text(tab, "#advice, #limit, .best .cost") == "Use the other repairer | $439.00 | $630.53"
   tab.type(finding_field, "Motor")
   expect text(tab, "#advice, #limit, .best .cost") == "Accept the quote | $502.30 | $671.53"
@@ -90,7 +76,7 @@ test "naming the fault says that the other price was cleared, and Undo brings it
 }
 
 test "the keyboard keeps its place in the findings, even through an Undo" {
-  tab = open_with_both_prices(unnamed)
+  tab = open_with_prices(no_finding, "350", :with_credit)
   tab.press_in(finding_field, "down")
   expect tab.value(finding_field) == "0" and tab.is_focused(finding_field)
   tab.press("up")
@@ -126,22 +112,10 @@ test "a new finding that drops no price has no notice, and leaves a half-typed q
   expect notices(tab).is_empty() and tab.value(quote_field) == "48o"
 }
 
-fn open_with(given: Answers) -> BrowserTab {
-  tab = open_blank_tab()
-  tab.store(:local, "notebook", json.encode(Notebook { open: given }))
-  tab.visit("/")
-  tab
-}
-
-fn saved(tab: BrowserTab) -> Answers {
-  stored = tab.stored(:local, "notebook") else panic("nothing was saved")
-  json.try_decode<Notebook>(stored)?.open else panic("it can't be read")
-}
-
 // There's a notice just if it's due, it names all that she lost and nothing else, and its Undo
 // brings everything back.
 fn expect_to_be_told(tab: BrowserTab, before: Answers, is_due: Bool) {
-  (after, said) = (saved(tab), notices(tab).join(" ").lower_ascii())
+  (after, said) = (saved_answers(tab), notices(tab).join(" ").lower_ascii())
   expect notices(tab).size == if is_due { 1 } else { 0 }
   expect said.contains("the quote") == (before.quote != after.quote)
   expect said.contains("other repairer's price") == (before.other_price != after.other_price)
@@ -152,7 +126,7 @@ fn expect_to_be_told(tab: BrowserTab, before: Answers, is_due: Bool) {
   had_warranty = before.warranty != :expired and before.tried is none
   expect said.contains("warranty") == (had_warranty and after.tried is not none)
   tab.click("Undo")
-  expect saved(tab) == before and notices(tab).is_empty()
+  expect saved_answers(tab) == before and notices(tab).is_empty()
 }
 
 test "however she says that the found part didn't help, no old offer outlasts it" (
@@ -169,12 +143,12 @@ test "however she says that the found part didn't help, no old offer outlasts it
 
   tab = open_with(before)
   tab.type(tried_field, faults[found].name)
-  expect saved(tab) == after
+  expect saved_answers(tab) == after
   expect_to_be_told(tab, before, true)
 
   if before.quote is not none and before.skill != :unwilling {
-    tab.click("I fitted it, and it didn't help")
-    expect saved(tab) == after
+    tab.click(fitted_button)
+    expect saved_answers(tab) == after
     expect_to_be_told(tab, before, true)
   }
 }
@@ -202,7 +176,7 @@ test "no control clears a price that she typed, unless the page says so and offe
   // The Tab key finds the controls, so one that's added later is tried too.
   var place = 0
   while not tab.is_focused("See the table and the assumptions") {
-    tab.store(:local, "notebook", json.encode(Notebook { open: priced }))
+    store_answers(tab, priced)
     tab.focus("Fridge")
     place += 1
     for _ in 0..place { tab.press("tab") }
@@ -211,7 +185,7 @@ test "no control clears a price that she typed, unless the page says so and offe
     if tab.count(css("footer button:focus")) > 0 { continue }
     is_pressable = tab.count(css("button:focus, [type=checkbox]:focus")) > 0
     tab.press(if is_pressable { "space" } else { "down" })
-    expect_to_be_told(tab, priced, has_lost_a_price(priced, saved(tab)))
+    expect_to_be_told(tab, priced, has_lost_a_price(priced, saved_answers(tab)))
   }
 }
 
@@ -223,7 +197,7 @@ test "any change of finding tells her of just the prices that it drops" (
   before = Answers { ..drawn, is_fee_paid: true }
   faults = before.appliance.sheet().faults
   tab = open_with(before)
-  tab.type(finding_field, finding.map(id => faults[id].name) else unnamed)
-  expect saved(tab).finding == finding
-  expect_to_be_told(tab, before, has_lost_a_price(before, saved(tab)))
+  tab.type(finding_field, finding.map(id => faults[id].name) else no_finding)
+  expect saved_answers(tab).finding == finding
+  expect_to_be_told(tab, before, has_lost_a_price(before, saved_answers(tab)))
 }

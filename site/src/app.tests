@@ -1,10 +1,8 @@
-import json
 import test_tabs { css, open_tab }
 import ./answers { Answers }
 import ./money
-import ./notebook { Notebook }
 import ./report { Report }
-import ./steps { open_worked_example, text }
+import ./steps { open_worked_example, store_answers, text }
 
 with test_tabs
 
@@ -38,7 +36,7 @@ test "at the extremes all of the page is drawn, and the best bet is the cheapest
   }
 
   tab = open_tab("/")
-  tab.store(:local, "notebook", json.encode(Notebook { open: given }))
+  store_answers(tab, given)
   expect tab.value("Age") == "{given.age}"
   expect tab.count(css("main h2")) == 6
   expect text(tab, ".best h3") == text(tab, "#advice")
@@ -80,7 +78,7 @@ test "the page draws the advice, the ribbon and the limit that are in the report
   tab = open_tab("/")
   tab.resize(375, 700)  // Only a phone shows the bar.
   for (given, title) in verdicts {
-    tab.store(:local, "notebook", json.encode(Notebook { open: given }))
+    store_answers(tab, given)
     stated = Report(given)
     expect stated.title == title and tab.count(css(".verdict.{stated.tone}")) == 1
     expect text(tab, "#advice, #limit") == "{stated.title} | {stated.limit.written}"

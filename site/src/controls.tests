@@ -1,37 +1,37 @@
-import test_tabs { BoundingBox, BrowserTab, css, open_blank_tab }
-import ./steps { open_worked_example, text }
+import test_tabs { BoundingBox, BrowserTab, css, open_blank_tab, open_tab }
+import ./steps { after_visit, before_visit, open_worked_example, price_field, saved_text, text }
 
 with test_tabs
 
 test "a price that can't be read stays to be corrected, and the page says which it's using" {
   set_time_limit(120s)
   tab = open_worked_example()
-  tab.click("I've paid for a diagnosis")  // This has no map to redraw, so it's quicker to test.
+  tab.click(after_visit)  // This has no map to redraw, so it's quicker to test.
   typed = each("", "lots", "-5", "72,50", "100000")
-  tab.type("A new one, installed", typed)
+  tab.type(price_field, typed)
   tab.focus("Age")
-  expect tab.value("A new one, installed") == typed
+  expect tab.value(price_field) == typed
   expect text(tab, ".money small")
     == "Type an amount such as 89.50, up to $99,999.99. Still using $720."
   expect text(tab, "#limit") == "$493.16"
 
-  tab.type("A new one, installed", "$1440.")
-  expect tab.value("A new one, installed") == "$1440."
+  tab.type(price_field, "$1440.")
+  expect tab.value(price_field) == "$1440."
   expect text(tab, ".money small") == ""
   expect text(tab, "#limit") == "$913.16"
   tab.focus("Age")
-  expect tab.value("A new one, installed") == "1,440"
+  expect tab.value(price_field) == "1,440"
 }
 
 test "a mistyped price doesn't follow another tab to a different appliance" {
   tab = open_worked_example()
-  tab.type("A new one, installed", "oops")
+  tab.type(price_field, "oops")
   tab.focus("Age")
 
-  other = test_tabs.open_tab("/")
+  other = open_tab("/")
   other.click("Fridge")
-  other.type("A new one, installed", "2000")
-  tab.type("A new one, installed", "oop")
+  other.type(price_field, "2000")
+  tab.type(price_field, "oop")
   expect text(tab, ".money small").ends_with("Still using $2,000.")
 }
 
@@ -92,7 +92,7 @@ fn places(tab: BrowserTab, selector: Str) -> List<BoundingBox> {
 fn expect_only_to_scroll(tab: BrowserTab, place: BoundingBox, along: F64, swipe: [(F64, F64)]) {
   page = css("html")
   (x, y) = (place.x + place.width * along, place.y + place.height / 2.0)
-  (saved, shown) = (tab.stored(:local, "notebook"), tab.screen())
+  (saved, shown) = (saved_text(tab), tab.screen())
 
   // This brings the place into sight, and leaves some of the page below to scroll to.
   whole = tab.bounding_box(page)
@@ -100,11 +100,11 @@ fn expect_only_to_scroll(tab: BrowserTab, place: BoundingBox, along: F64, swipe:
   top = tab.bounding_box(page).y
 
   tab.finger_down(page, x, y)
-  expect tab.stored(:local, "notebook") == saved
+  expect saved_text(tab) == saved
   for (across, down) in swipe { tab.finger_move(page, x + across, y + down) }
   tab.finger_up()
   expect tab.bounding_box(page).y != top
-  expect tab.stored(:local, "notebook") == saved and tab.screen() == shown
+  expect saved_text(tab) == saved and tab.screen() == shown
 }
 
 test "no swipe that scrolls changes anything, wherever on a slider it starts" {
@@ -120,11 +120,7 @@ test "no swipe that scrolls changes anything, wherever on a slider it starts" {
 test "nor does one that starts on any other control, before the visit or after it" {
   set_time_limit(120s)
   tab = open_on_phone()
-  (stage, area) = each(
-    ("Nobody has looked yet", "aside"),
-    ("Nobody has looked yet", "main"),
-    ("I've paid for a diagnosis", "main"),
-  )
+  (stage, area) = each((before_visit, "aside"), (before_visit, "main"), (after_visit, "main"))
   tab.click(stage)
 
   // One button stands for its row of radio buttons.

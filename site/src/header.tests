@@ -1,5 +1,5 @@
 import test_tabs { css, open_tab }
-import ./steps { open_worked_example, reply, text }
+import ./steps { open_worked_example, price_field, reply, text }
 
 with test_tabs
 
@@ -13,16 +13,16 @@ test "each appliance has its own symptoms, faults and price" {
   tab.click(appliance)
   reply(tab, question, "Yes")
   expect tab.texts(css(".odds .fault"))[0] == likeliest
-  expect tab.value("A new one, installed") == price
+  expect tab.value(price_field) == price
 }
 
 test "looking at another appliance keeps the answers, but not a mistyped amount" {
   tab = open_worked_example()
-  tab.type("A new one, installed", "oops")
+  tab.type(price_field, "oops")
   tab.click("Fridge")
-  expect tab.value("A new one, installed") == "1,400"
+  expect tab.value(price_field) == "1,400"
   tab.click("Washer")
   tab.click("Washer")
-  expect tab.value("A new one, installed") == "720"
+  expect tab.value(price_field) == "720"
   expect text(tab, "#limit") == "$493.16"
 }

@@ -1,6 +1,8 @@
-import json
 import test_tabs { BrowserTab, css, open_tab, wait }
-import ./steps { notices, open_worked_example, text }
+import ./steps {
+  fee_field, finding_field, notices, open_worked_example, other_field, price_field, saved_notebook,
+  store_answers, store_notebook, store_text, text,
+}
 
 with test_tabs
 
@@ -10,43 +12,43 @@ test "the answers outlast a reload, and another tab follows them" {
   expect text(tab, "#limit") == "$493.16"
 
   other = open_tab("/")
-  other.type("The fee just to look", "100")
-  tab.type("A new one, installed", "1440")
-  expect tab.value("The fee just to look") == "100"
+  other.type(fee_field, "100")
+  tab.type(price_field, "1440")
+  expect tab.value(fee_field) == "100"
   expect text(tab, "#limit") == "$924.16" and text(other, "#limit") == "$924.16"
 }
 
 test "answers that were saved before there were findings still open" {
   tab = open_tab("/")
   older = `{"open":{"appliance":"washer","price":70000,"tried":0,"is_fee_paid":true,"quote":48000}}`
-  tab.store(:local, "notebook", older)
+  store_text(tab, older)
   tab.reload()
-  expect tab.value("What did the technician find?") == ""
+  expect tab.value(finding_field) == ""
   expect text(tab, "#advice, #limit, .cost") == "Accept the quote | $502.30 | $671.53 | $693.83"
 }
 
 test "answers that were saved before there was another price open without one" {
   tab = open_tab("/")
   older = `{"open":{"appliance":"washer","price":70000,"is_fee_paid":true,"quote":48000,"finding":2,"part_price":6000}}`
-  tab.store(:local, "notebook", older)
+  store_text(tab, older)
   tab.reload()
-  expect tab.value("Another repairer's price") == ""
+  expect tab.value(other_field) == ""
   expect text(tab, "#limit, .cost") == "$204.50 | $671.53 | $693.83 | $396.03"
 }
 
 test "saved answers that can't be read give a fresh page" {
   tab = open_worked_example()
-  tab.store(:local, "notebook", each("\{", `{"open":{"appliance":"washer","price":1,"stay":0}}`))
+  store_text(tab, each("\{", `{"open":{"appliance":"washer","price":1,"stay":0}}`))
   tab.reload()
-  expect tab.value("A new one, installed") == "700"
+  expect tab.value(price_field) == "700"
 }
 
 test "starting over can be undone, even if it was done twice and another appliance is open" {
   tab = open_worked_example()
-  tab.type("The fee just to look", "oops")
+  tab.type(fee_field, "oops")
   tab.click("Start over")
   tab.click("Start over")
-  expect tab.value("A new one, installed") == "700" and tab.value("The fee just to look") == "89"
+  expect tab.value(price_field) == "700" and tab.value(fee_field) == "89"
 
   tab.click("Fridge")
   tab.type("Age", "12")
@@ -65,7 +67,7 @@ test "an Undo doesn't lose the answers that were given after starting over" {
 
   expect tab.is_visible("The washing machine's earlier answers replaced the newer ones.")
   tab.click("Undo")
-  expect tab.value("Age") == "12" and tab.value("A new one, installed") == "700"
+  expect tab.value("Age") == "12" and tab.value(price_field) == "700"
 }
 
 const went_back = "The washing machine's earlier answers replaced the newer ones."
@@ -94,7 +96,7 @@ test "in whatever order several Undos are pressed, each notice is true and nothi
   for version in 1..=4 {
     if version > 1 { tab.click("Start over") }
     newer = Answers { ..Answers(:washer), age: version, is_fee_paid: true }
-    tab.store(:local, "notebook", json.encode(Notebook { open: newer }))
+    store_answers(tab, newer)
   }
 
   for place in [each(0..3), each(0..3), each(0..3)] {
@@ -132,10 +134,8 @@ test "an Undo leaves another appliance's notice alone, and each runs out after t
   expect tab.value("Age") == "3" and notices(tab).is_empty()
 }
 
-// What's saved for each appliance.
-fn saved(tab: BrowserTab) -> List<Answers> {
-  stored = tab.stored(:local, "notebook") else panic("nothing was saved")
-  kept = json.try_decode<Notebook>(stored) else panic("it can't be read")
+fn saved_for_each_appliance(tab: BrowserTab) -> List<Answers> {
+  kept = saved_notebook(tab)
   Appliance.all.map(appliance => kept.answers_for(appliance))
 }
 
@@ -147,25 +147,25 @@ test "whatever a button replaces, the next Undo brings back" {
   later = Answers { ..Answers(each(Appliance.all)), is_fee_paid: true, quote: 1 }
   var kept = Notebook { open: first }
   tab = open_tab("/")
-  tab.store(:local, "notebook", json.encode(kept))
+  store_notebook(tab, kept)
   tab.click("Start over")
   kept.open = Answers(first.appliance)
 
   // Meanwhile another tab answers for this appliance, or for any other.
   kept.turn_to(later.appliance)
   kept.open = later
-  tab.store(:local, "notebook", json.encode(kept))
-  newer = saved(tab)
+  store_notebook(tab, kept)
+  newer = saved_for_each_appliance(tab)
 
   var restored = copy newer
   restored[Int(first.appliance)] = first
   tab.click("Undo")
-  expect saved(tab) == restored
+  expect saved_for_each_appliance(tab) == restored
 
   has_replaced = later.appliance == first.appliance
   expect tab.is_visible("Undo") == has_replaced
   if has_replaced {
     tab.click("Undo")
-    expect saved(tab) == newer
+    expect saved_for_each_appliance(tab) == newer
   }
 }

@@ -1,5 +1,5 @@
 import test_tabs { css, open_tab }
-import ./steps { open_worked_example, reply, text }
+import ./steps { fee_field, open_worked_example, reply, text, tried_field }
 
 with test_tabs
 
@@ -31,13 +31,13 @@ test "a telling symptom makes a part the best bet, until it has been tried" {
   expect tab.texts(css(".odds .fault"))[0] == "Control board"
   expect text(tab, "#paths-note").contains("A new drain pump didn't help")
 
-  tab.type("A part you've tried in vain", "None yet")
+  tab.type(tried_field, "None yet")
   expect text(tab, "#advice") == "Try a new drain pump"
 }
 
 test "with a dear technician, the plan after a failed part is to replace" {
   tab = open_worked_example()
-  tab.type("The fee just to look", "900")
+  tab.type(fee_field, "900")
   expect text(tab, ".best .steps")
     == "Fit the $25 part yourself. If that fails, replace the machine."
   expect text(tab, ".best .cost") == "$117.05"  // That's 25 + 126 − 0.084 × 404.16.

@@ -1,22 +1,18 @@
-import json
 import test_tabs { BrowserTab, css, open_tab }
 import ./answers { Answers }
 import ./catalog
-import ./notebook { Notebook }
-import ./steps { open_with_finding, part_field }
+import ./steps {
+  after_visit, credit_switch, fee_field, finding_field, open_with_finding, other_field, part_field,
+  price_field, quote_field, store_answers, store_text, tried_field,
+}
 
 with test_tabs
 
-const money_fields: List<Text> = [
-  "A new one, installed",
-  "The fee just to look",
-  "The quote, after any warranty",
-  "Another repairer's price",
-]
+const money_fields: List<Text> = [price_field, fee_field, quote_field, other_field]
 
 // Saves some answers as another tab would, and reads them back from every control.
 fn expect_to_show(tab: BrowserTab, given: Answers) {
-  tab.store(:local, "notebook", json.encode(Notebook { open: given }))
+  store_answers(tab, given)
 
   expect money_fields.map(field => money.parse(tab.value(field)))
     == [some(given.price), some(given.fee), given.quote, given.other_price]
@@ -30,9 +26,9 @@ fn expect_to_show(tab: BrowserTab, given: Answers) {
     expect tab.is_checked(fault.name) == given.was_repaired[id]
   }
 
-  expect tab.is_checked("The fee is credited toward a repair") == given.is_fee_credited
-  expect tab.value("A part you've tried in vain").to_int() == given.tried
-  expect tab.value("What did the technician find?").to_int() == given.finding
+  expect tab.is_checked(credit_switch) == given.is_fee_credited
+  expect tab.value(tried_field).to_int() == given.tried
+  expect tab.value(finding_field).to_int() == given.finding
 }
 
 // It differs from a fresh page in each kind of answer.
@@ -59,7 +55,7 @@ const fridge = Answers {
 
 test "the controls show what another tab has answered, whatever was left in their fields" {
   tab = open_tab("/")
-  tab.click("I've paid for a diagnosis")
+  tab.click(after_visit)
   typed = each("45", "oops", "")
   for field in money_fields { tab.type(field, typed) }
   expect_to_show(tab, Answers { ..fridge, appliance: each(:washer, :fridge) })
@@ -74,10 +70,10 @@ test "the part's price follows another tab, whatever was left in its field" {
 
 test "a saved part that isn't an easy one is shown, and can be taken back" {
   tab = open_tab("/")
-  tab.store(:local, "notebook", `{"open":{"appliance":"washer","price":70000,"tried":4}}`)
-  expect tab.value("A part you've tried in vain") == "4"
+  store_text(tab, `{"open":{"appliance":"washer","price":70000,"tried":4}}`)
+  expect tab.value(tried_field) == "4"
   expect tab.count(css(".path")) == 2
-  tab.type("A part you've tried in vain", "None yet")
+  tab.type(tried_field, "None yet")
   expect tab.count(css(".path")) == 3
 }
 

@@ -1,8 +1,8 @@
 import test_tabs { css, open_tab }
 import ./sheets
 import ./steps {
-  open_with_finding, open_with_two_prices, open_worked_example, other_field, part_field,
-  quote_field, reply, text,
+  before_visit, no_finding, open_with_finding, open_with_prices, open_worked_example, other_field,
+  part_field, price_field, quote_field, reply, text, tried_field,
 }
 
 with test_tabs
@@ -68,7 +68,7 @@ test "a finding stands at 100%, but only after the visit" {
   expect text(tab, ".odds .chance") == "100.0% | 0% | 0% | 0% | 0% | 0%"
   expect tab.attribute(css(`.glow[cx="130"]`), "r") == "62" and tab.count(css(`.glow[r="0"]`)) == 5
 
-  tab.click("Nobody has looked yet")
+  tab.click(before_visit)
   expect text(tab, ".odds .chance") == "22.0% | 20.0% | 16.0% | 16.0% | 14.0% | 12.0%"
 }
 
@@ -83,7 +83,7 @@ test "each fault has its own limit, and a handy owner fits the easy ones" {
   expect text(tab, ".odds .toned")
     == "Fit it yourself | Repair | Repair | Replace | Fit it yourself | Fit it yourself"
 
-  tab.type("A part you've tried in vain", "Drive belt")
+  tab.type(tried_field, "Drive belt")
   expect text(tab, ".odds tbody tr:last-child :is(.fault, .limit, .toned)")
     == "Drive belt | $502.30 | Repair"
   tab.type("Age", "30")
@@ -103,7 +103,7 @@ test "no figure or reply is cut short, even on a small phone" {
   tab = open_tab("/")
   tab.click("Dryer")
   tab.click("I'm handy")
-  tab.type("A new one, installed", "9,999")
+  tab.type(price_field, "9,999")
   expect text(tab, ".odds tbody tr:nth-child(2) .toned") == "Fit it yourself"
   for width in [320, 375, 650, 1280] {
     tab.resize(width, 800)
@@ -121,7 +121,7 @@ test "no figure or reply is cut short, even on a small phone" {
 const named_row = ".odds tbody tr:first-child :is(.fault, .limit, .toned)"
 
 test "only the named fault's row follows the other repairer's price" {
-  tab = open_with_two_prices("Drive belt", "120")
+  tab = open_with_prices("Drive belt", "120", :no_credit)
   expect text(tab, named_row) == "Drive belt | $70.00 | Fit it yourself"
   tab.type(other_field, "60")
   expect text(tab, ".odds .letter") == "C | A | B | D | E | F"
@@ -132,7 +132,7 @@ test "only the named fault's row follows the other repairer's price" {
 }
 
 test "with no fault named, no row follows the quote or the other price" {
-  tab = open_with_two_prices("Not sure, or something else", "60")
+  tab = open_with_prices(no_finding, "60", :no_credit)
   expect text(tab, "#advice, #limit") == "Use the other repairer | $60.00"
   expect text(tab, ".odds .limit") == "$110.50 | $413.30 | $413.30 | $413.30 | $94.50 | $70.00"
   expect text(tab, ".odds .toned")

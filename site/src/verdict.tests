@@ -1,5 +1,8 @@
 import test_tabs { css, open_tab }
-import ./steps { credit_switch, finding_field, open_worked_example, part_field, reply, text }
+import ./steps {
+  after_visit, before_visit, credit_switch, fee_field, finding_field, open_worked_example,
+  part_field, reply, text,
+}
 
 with test_tabs
 
@@ -7,16 +10,16 @@ test "the limit is what keeping saves, and counts the fee only if it's credited"
   tab = open_worked_example()
   expect text(tab, "#limit") == "$493.16"
   expect text(tab, "#limit-note") == "for the whole bill, before the $89 fee comes off"
-  tab.click("The fee is credited toward a repair")
+  tab.click(credit_switch)
   expect text(tab, "#limit") == "$404.16"
-  tab.type("The fee just to look", "500")
+  tab.type(fee_field, "500")
   expect text(tab, "#limit") == "$404.16"
 }
 
 test "a diagnosis is worth it up to the stated fee, and not a cent more" {
   tab = open_worked_example()
   tab.click("Rather not")
-  tab.click("The fee is credited toward a repair")
+  tab.click(credit_switch)
 
   // The five bills worth paying average $204.60. 204.60 − 0.84 × 278.16 + 0.16 × 126 is −8.8944.
   expect text(tab, "#advice") == "Pay for a diagnosis"
@@ -25,9 +28,9 @@ test "a diagnosis is worth it up to the stated fee, and not a cent more" {
   expect text(tab, "#worth")
     == "Is a diagnosis worth $89? Yes. It's the best first step at any fee up to $134.89."
 
-  tab.type("The fee just to look", "134.89")
+  tab.type(fee_field, "134.89")
   expect text(tab, "#advice") == "Pay for a diagnosis"
-  tab.type("The fee just to look", "134.90")
+  tab.type(fee_field, "134.90")
   expect text(tab, "#advice") == "Replace it now"
   expect text(tab, "#worth")
     == "Is a diagnosis worth $134.90? No. It would be the best first step at $134.89 or less."
@@ -54,7 +57,7 @@ test "a diagnosis that loses at one fee and wins at a higher one has a lowest fe
     ("54.96", true), ("54.97", false), ("71.29", false), ("71.30", true), ("133.10", true),
     ("133.11", false),
   ] {
-    tab.type("The fee just to look", fee)
+    tab.type(fee_field, fee)
     expect (text(tab, "#advice") == "Pay for a diagnosis") == is_worth
   }
 }
@@ -87,20 +90,20 @@ test "before the visit, the big limit warns just when some fault has a lower one
 test "a finding and its part's price change nothing while nobody has looked" {
   tab = open_tab("/")
   before = text(tab, "main")
-  tab.click("I've paid for a diagnosis")
+  tab.click(after_visit)
   tab.type(finding_field, "Drive belt")
   tab.type(part_field, "60")
-  tab.click("Nobody has looked yet")
+  tab.click(before_visit)
   expect text(tab, "main") == before
 
-  tab.click("I've paid for a diagnosis")
+  tab.click(after_visit)
   expect text(tab, "#limit, #limit-warning") == "$204.50"
 }
 
 test "the warning of lower limits goes with the visit, even if no fault is named" {
   tab = open_tab("/")
   expect tab.count(css("#limit-warning")) == 1
-  tab.click("I've paid for a diagnosis")
+  tab.click(after_visit)
   expect text(tab, "#limit, #limit-warning") == "$502.30"
 }
 
@@ -116,7 +119,7 @@ test "with no limit, the tag and both cards say that no repair would pay" {
 test "a free diagnosis that ties with replacing loses, and the verdict says that it's a tie" {
   tab = open_tab("/")
   tab.type("Age", "30")
-  tab.type("The fee just to look", "0")
+  tab.type(fee_field, "0")
   expect text(tab, ".path:is(.tone-replace, .tone-repair) .cost") == "$693.83 | $693.83"
   expect text(tab, ".best .ribbon, .best h3") == "Best bet | Replace it now"
   expect text(tab, "#margin")

@@ -1,27 +1,26 @@
 import test_tabs { BrowserTab, css, open_tab }
 import ./steps {
-  credit_switch, finding_field, open_with_finding, open_with_two_prices, open_worked_example,
-  other_field, part_field, quote_field, text, tried_field,
+  after_visit, before_visit, credit_switch, fee_field, finding_field, fitted_button, no_finding,
+  open_with_finding, open_with_prices, open_worked_example, other_field, part_field, quote_field,
+  text, tried_field,
 }
 
 with test_tabs
 
-const field = "The quote, after any warranty"
-
-fn open_after_visit() -> BrowserTab {
+fn open_worked_example_after_visit() -> BrowserTab {
   tab = open_worked_example()
-  tab.click("I've paid for a diagnosis")
+  tab.click(after_visit)
   tab
 }
 
 test "a quote at the limit is accepted, and one cent more isn't" {
-  tab = open_after_visit()
-  tab.type(field, "493.16")
+  tab = open_worked_example_after_visit()
+  tab.type(quote_field, "493.16")
   expect text(tab, "#advice, .best h3") == "Accept the quote | Accept the quote"
   expect text(tab, "#gap") == "That's exactly your limit. A tie goes to the repair."
   expect text(tab, ".cost") == "$126.00 | $126.00"
 
-  tab.type(field, "493.17")
+  tab.type(quote_field, "493.17")
   expect text(tab, "#advice, .best h3") == "Replace it now | Replace it now"
   expect text(tab, "#gap") == "That's $0.01 over your limit."
   expect text(tab, ".cost") == "$126.01 | $126.00"
@@ -30,35 +29,35 @@ test "a quote at the limit is accepted, and one cent more isn't" {
 test "the limit that's shown before the visit is the one that holds after it" {
   tab = open_tab("/")
   tab.type("Age", each("1", "9"))
-  tab.click(each("Leave it", "Parts only", "The fee is credited toward a repair"))
+  tab.click(each("Leave it", "Parts only", credit_switch))
   written = text(tab, "#limit")
   limit = money.parse(written) else panic("these all have a limit")
-  tab.click("I've paid for a diagnosis")
-  tab.type(field, written)
+  tab.click(after_visit)
+  tab.type(quote_field, written)
   expect text(tab, "#advice") == "Accept the quote"
-  tab.type(field, money.exact(limit + 1))
+  tab.type(quote_field, money.exact(limit + 1))
   expect text(tab, "#advice") == "Replace it now"
 }
 
 test "a limit above the highest price can still be typed as a quote" {
-  tab = open_after_visit()
-  tab.type("The fee just to look", "99,999.99")
+  tab = open_worked_example_after_visit()
+  tab.type(fee_field, "99,999.99")
   expect text(tab, "#limit") == "$100,404.15"
-  tab.type(field, "$100,404.15")
+  tab.type(quote_field, "$100,404.15")
   expect text(tab, "#advice") == "Accept the quote"
-  tab.type(field, "$100,404.16")
+  tab.type(quote_field, "$100,404.16")
   expect text(tab, "#advice") == "Replace it now"
 }
 
 test "a paid fee counts only while it's credited" {
-  tab = open_after_visit()
-  tab.type(field, "450")
+  tab = open_worked_example_after_visit()
+  tab.type(quote_field, "450")
   expect text(tab, "#gap") == "That's $43.16 under your limit."
   expect text(tab, ".best p") == "That's $361.00 still to pay, and −$278.16 for the years after."
 
-  tab.click("The fee is credited toward a repair")
+  tab.click(credit_switch)
   for fee in ["0", "89", "900"] {
-    tab.type("The fee just to look", fee)
+    tab.type(fee_field, fee)
     expect text(tab, "#advice, .cost") == "Replace it now | $171.84 | $126.00"
   }
 
@@ -67,27 +66,27 @@ test "a paid fee counts only while it's credited" {
 }
 
 test "a quote that's erased or mistyped leaves no advice behind" {
-  tab = open_after_visit()
-  tab.type(field, "200")
+  tab = open_worked_example_after_visit()
+  tab.type(quote_field, "200")
   expect text(tab, "#advice") == "Accept the quote"
   typed = each("", "20o0")
-  tab.type(field, typed)
+  tab.type(quote_field, typed)
   expect text(tab, "#advice, #gap, .cost") == "That depends on the quote"
   expect text(tab, ".money small").is_empty() == typed.is_empty()
 }
 
 test "a quote with a point between its thousands isn't taken for a dollar or two" {
-  tab = open_after_visit()
-  tab.type(field, "1.400")
+  tab = open_worked_example_after_visit()
+  tab.type(quote_field, "1.400")
   expect text(tab, "#advice") == "That depends on the quote"
   expect text(tab, ".money small") == "Type an amount such as 89.50, up to $9,999,999.99."
 }
 
 test "no quote is needed if even a free repair isn't worth it" {
-  tab = open_after_visit()
+  tab = open_worked_example_after_visit()
   tab.type("Age", "30")
   expect text(tab, "#advice") == "Replace it now"
-  tab.type(field, "0")
+  tab.type(quote_field, "0")
   expect text(tab, "#advice, #limit") == "Replace it now | None"
 }
 
@@ -101,14 +100,14 @@ test "putting off a purchase gains nothing if the new machine will be left behin
 
 test "a long stay doesn't scrap a sound machine" {
   tab = open_tab("/")
-  tab.click("I've paid for a diagnosis")
+  tab.click(after_visit)
   tab.type("You expect to stay", "13")
   tab.click("Leave it")
 
   // One is as good as a new one, which costs $700. The other has seven years left.
   (age, quoted) = each(("0", "500"), ("6", "0"))
   tab.type("Age", age)
-  tab.type(field, quoted)
+  tab.type(quote_field, quoted)
   expect text(tab, "#advice") == "Accept the quote"
 }
 
@@ -126,7 +125,7 @@ test "the verdict says how far the quote is from the usual bill of what was foun
   tab.type(quote_field, "420")
   expect text(tab, "#usual")
     == "The quote is just the usual bill for the drum bearings, which is $420 under your warranty."
-  tab.type(finding_field, "Not sure, or something else")
+  tab.type(finding_field, no_finding)
   expect text(tab, "#usual") == ""
 }
 
@@ -152,10 +151,10 @@ test "an easy fault that's named gives a third card, and lowers the limit at onc
 test "an older washer is replaced if the belt doesn't help, whatever the fee was" {
   tab = open_with_finding("Drive belt")
   tab.type("Age", "10")
-  tab.click("The fee is credited toward a repair")
+  tab.click(credit_switch)
   tab.type(quote_field, "150")
   for fee in ["89", "300"] {
-    tab.type("The fee just to look", fee)
+    tab.type(fee_field, fee)
     expect text(tab, "#advice, #limit") == "Fit the drive belt yourself | $59.04"
     expect text(tab, ".cost") == "$730.38 | $693.83 | $639.42"
     expect text(tab, ".best .steps").ends_with("If that fails, replace the machine.")
@@ -169,13 +168,13 @@ test "an older washer is replaced if the belt doesn't help, whatever the fee was
 test "there's no third card unless it's an easy part that she would fit, and hasn't tried" {
   (found, skill, tried) = each(
     ("Motor", "With a video", "None yet"),
-    ("Not sure, or something else", "With a video", "None yet"),
+    (no_finding, "With a video", "None yet"),
     ("Drive belt", "Rather not", "None yet"),
     ("Drive belt", "With a video", "Drive belt"),
   )
-  tab = open_with_finding("Not sure, or something else")
+  tab = open_with_finding(no_finding)
   tab.click(skill)
-  tab.type("A part you've tried in vain", tried)
+  tab.type(tried_field, tried)
   tab.type(finding_field, found)
   tab.type(quote_field, "480")
   expect text(tab, "#advice, #limit, .cost") == "Accept the quote | $502.30 | $671.53 | $693.83"
@@ -183,7 +182,7 @@ test "there's no third card unless it's an easy part that she would fit, and has
 
 test "having tried another part is no bar to fitting the one that was found" {
   tab = open_with_finding("Drive belt")
-  tab.type("A part you've tried in vain", "Drain pump")
+  tab.type(tried_field, "Drain pump")
   tab.type(quote_field, "480")
   expect text(tab, "#limit, .cost") == "$159.00 | $671.53 | $693.83 | $350.53"
 }
@@ -251,28 +250,28 @@ test "a part's price that can't be read isn't used, and goes with its finding" {
 test "a fitting that didn't help clears the quote and the credit, and can be undone" {
   tab = open_with_finding("Drive belt")
   tab.type(quote_field, "480")
-  tab.click("I fitted it, and it didn't help")
-  expect tab.value(finding_field) == "2" and tab.value("A part you've tried in vain") == "2"
-  expect tab.value(quote_field) == "" and not tab.is_checked("The fee is credited toward a repair")
+  tab.click(fitted_button)
+  expect tab.value(finding_field) == "2" and tab.value(tried_field) == "2"
+  expect tab.value(quote_field) == "" and not tab.is_checked(credit_switch)
   expect text(tab, "#advice, #limit, .cost") == "That depends on the quote | $413.30"
   expect tab.is_focused(css("[role=tabpanel]"))
 
   tab.click("Undo")
-  expect tab.value(quote_field) == "480" and tab.is_checked("The fee is credited toward a repair")
+  expect tab.value(quote_field) == "480" and tab.is_checked(credit_switch)
   expect text(tab, "#limit, .cost") == "$159.00 | $671.53 | $693.83 | $350.53"
   expect not tab.is_visible("Undo")
 }
 
 test "undoing a failed fitting doesn't lose a quote that another tab has typed since" {
   tab = open_with_finding("Drive belt")
-  tab.type("A part you've tried in vain", "Drain pump")
+  tab.type(tried_field, "Drain pump")
   tab.type(quote_field, "480")
-  tab.click("I fitted it, and it didn't help")
+  tab.click(fitted_button)
   open_tab("/").type(quote_field, "200")
   tab.click("Undo")
-  expect tab.value(quote_field) == "480" and tab.value("A part you've tried in vain") == "0"
+  expect tab.value(quote_field) == "480" and tab.value(tried_field) == "0"
   tab.click("Undo")
-  expect tab.value(quote_field) == "200" and tab.value("A part you've tried in vain") == "2"
+  expect tab.value(quote_field) == "200" and tab.value(tried_field) == "2"
 }
 
 test "while a warranty runs, both cards for a part say that fitting voids it" {
@@ -286,18 +285,18 @@ test "while a warranty runs, both cards for a part say that fitting voids it" {
   expect text(tab, "#usual").starts_with("The quote is just the usual bill")
   expect text(tab, ".path.tone-part .voids") == "Fitting it yourself voids the warranty."
 
-  tab.click("Nobody has looked yet")
+  tab.click(before_visit)
   expect text(tab, ".path.tone-part .voids") == "Fitting it yourself voids the warranty."
   expect tab.count(css(".voids")) == 1
 
   // An earlier part has voided it already.
-  tab.click("I've paid for a diagnosis")
-  tab.type("A part you've tried in vain", "Drain pump")
+  tab.click(after_visit)
+  tab.type(tried_field, "Drain pump")
   expect tab.count(css(".path")) == 3 and text(tab, ".voids") == ""
 }
 
 test "another repairer's price adds a last card, unless it's empty or can't be read" {
-  tab = open_with_two_prices("Motor", "350")
+  tab = open_with_prices("Motor", "350", :no_credit)
   expect text(tab, ".path h3") == "Accept the quote | Replace it now | Use the other repairer"
   expect text(tab, "#advice, #limit, .cost")
     == "Use the other repairer | $350.00 | $760.53 | $693.83 | $630.53"
@@ -310,7 +309,7 @@ test "another repairer's price adds a last card, unless it's empty or can't be r
 }
 
 test "the other repairer's price is the limit, even without a quote or a named fault" {
-  tab = open_with_two_prices(each("Motor", "Not sure, or something else"), "350")
+  tab = open_with_prices(each("Motor", no_finding), "350", :no_credit)
   tab.type(quote_field, "350.00")
   expect text(tab, "#advice") == "Accept the quote"
   expect text(tab, "#gap") == "That's exactly your limit. A tie goes to the quote."
@@ -321,7 +320,7 @@ test "the other repairer's price is the limit, even without a quote or a named f
 }
 
 test "the other repairer wins a tie with replacing, but can't save a worn-out machine" {
-  tab = open_with_two_prices("Motor", "413.30")
+  tab = open_with_prices("Motor", "413.30", :no_credit)
   expect text(tab, "#advice, #limit, .cost")
     == "Use the other repairer | $413.30 | $760.53 | $693.83 | $693.83"
   tab.type(other_field, "413.31")
@@ -333,7 +332,7 @@ test "the other repairer wins a tie with replacing, but can't save a worn-out ma
 }
 
 test "the other repairer wins a tie with fitting, whose own cost stays as it is" {
-  tab = open_with_two_prices("Drive belt", "120")
+  tab = open_with_prices("Drive belt", "120", :no_credit)
   expect text(tab, ".path h3")
     == "Accept the quote | Replace it now | Fit the drive belt yourself | Use the other repairer"
   for (price, stated, cost) in [
@@ -348,8 +347,8 @@ test "the other repairer wins a tie with fitting, whose own cost stays as it is"
 }
 
 test "the other repairer doesn't credit the fee, and its card says so" {
-  tab = open_with_two_prices("Motor", "350")
-  tab.click("The fee is credited toward a repair")
+  tab = open_with_prices("Motor", "350", :no_credit)
+  tab.click(credit_switch)
   expect text(tab, "#advice, #limit, .cost")
     == "Use the other repairer | $439.00 | $671.53 | $693.83 | $630.53"
   expect text(tab, ".best p").ends_with("after. The $89 credit doesn't come off this bill.")
@@ -358,23 +357,23 @@ test "the other repairer doesn't credit the fee, and its card says so" {
 }
 
 test "the other price outlasts a reload, and changes nothing while nobody has looked" {
-  tab = open_with_two_prices("Motor", "350")
+  tab = open_with_prices("Motor", "350", :no_credit)
   tab.reload()
   expect tab.value(other_field) == "350"
-  tab.click("Nobody has looked yet")
+  tab.click(before_visit)
   expect text(tab, "#limit, .cost") == "$413.30 | $693.83 | $618.92 | $604.40"
   with_price = text(tab, "main")
 
-  tab.click("I've paid for a diagnosis")
+  tab.click(after_visit)
   expect text(tab, "#limit") == "$350.00"
   tab.type(other_field, "")
-  tab.click("Nobody has looked yet")
+  tab.click(before_visit)
   expect text(tab, "main") == with_price
 }
 
 test "the other price goes with a failed fitting or a new finding, and Undo brings it back" {
-  tab = open_with_two_prices("Drive belt", "60")
-  tab.click("I fitted it, and it didn't help")
+  tab = open_with_prices("Drive belt", "60", :no_credit)
+  tab.click(fitted_button)
   expect tab.value(quote_field) == "" and tab.value(other_field) == ""
   expect text(tab, "#limit") == "$413.30"
   expect tab.is_visible(
@@ -391,15 +390,15 @@ test "the other price goes with a failed fitting or a new finding, and Undo brin
 }
 
 test "another price that can't be read goes with its finding too" {
-  tab = open_with_two_prices("Motor", "35o")
+  tab = open_with_prices("Motor", "35o", :no_credit)
   expect text(tab, ".money small") == "Type an amount such as 89.50, up to $9,999,999.99."
-  tab.type(finding_field, each("Drain pump", "Not sure, or something else"))
+  tab.type(finding_field, each("Drain pump", no_finding))
   expect tab.value(other_field) == "" and text(tab, ".money small") == ""
 }
 
 test "four cards go two by two, or one below another on a phone, and nothing is cut off" {
   set_time_limit(120s)
-  tab = open_with_two_prices("Drive belt", "60")
+  tab = open_with_prices("Drive belt", "60", :no_credit)
   tab.type(quote_field, "9,999,999.99")
   for (width, rows) in [(320, 4), (375, 4), (650, 2), (1000, 2), (1024, 2), (1280, 2), (1920, 2)] {
     tab.resize(width, 800)
@@ -418,7 +417,7 @@ fn open_fridge_with_gasket() -> BrowserTab {
   tab = open_tab("/")
   tab.click("Fridge")
   tab.click("I'm handy")
-  tab.click("I've paid for a diagnosis")
+  tab.click(after_visit)
   tab.type(finding_field, "Door gasket")
   tab.type(part_field, "120")
   tab.type(quote_field, "300")
@@ -440,7 +439,7 @@ test "fitting a dear part can beat both repairers" {
 
 test "taking back a tried part brings back its price, but not the quotes or the credit" {
   tab = open_fridge_with_gasket()
-  tab.click("I fitted it, and it didn't help")
+  tab.click(fitted_button)
   expect not tab.is_visible(part_field) and text(tab, "#limit") == "$983.61"
 
   tab.type(tried_field, "None yet")

@@ -1,5 +1,5 @@
 import test_tabs { css, open_tab }
-import ./steps { open_worked_example, reply, text }
+import ./steps { open_worked_example, price_field, reply, text }
 
 with test_tabs
 
@@ -44,7 +44,7 @@ test "the dot is on the owner's own square" {
 
 test "a free machine is the best bet at any age" {
   tab = open_tab("/")
-  tab.type("A new one, installed", "0")
+  tab.type(price_field, "0")
   expect text(tab, "#limit, .path.tone-replace .cost") == "None | $198.00"
   expect text(tab, ".what-if li") == "Replace it now at any age"
 }

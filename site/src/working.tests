@@ -1,6 +1,7 @@
-import test_tabs { css }
+import test_tabs
 import ./steps {
-  open_with_finding, open_with_two_prices, open_worked_example, other_field, quote_field, text,
+  credit_switch, open_with_finding, open_with_prices, open_worked_example, other_field, quote_field,
+  text,
 }
 
 with test_tabs
@@ -16,7 +17,7 @@ test "the working adds up to the limit" {
   expect text(tab, "#saving")
     == "So keeping it saves $404.16, which is what a repair is worth. The $89 credit makes that a quote of $493.16."
 
-  tab.click("The fee is credited toward a repair")
+  tab.click(credit_switch)
   expect text(tab, "#saving") == "So keeping it saves $404.16, which is what a repair is worth."
 }
 
@@ -40,7 +41,7 @@ test "the working adds up to a limit that fitting sets" {
 
   // The risk is $34.035, and the loss is now that of replacing.
   tab.type("Age", "10")
-  tab.click("The fee is credited toward a repair")
+  tab.click(credit_switch)
   expect text(tab, "#rival")
     .ends_with("$580.38 for the years after, and $34.04 for a 30% risk of paying $113.45 more.")
   expect text(tab, "#saving strong, #limit") == "$59.04 | $59.04"
@@ -55,11 +56,11 @@ test "the working says when replacing sets the limit although she could fit the 
 }
 
 test "the working says when the other repairer sets the limit, even without a quote" {
-  tab = open_with_two_prices("Motor", "350")
+  tab = open_with_prices("Motor", "350", :no_credit)
   tab.type(quote_field, each("480", ""))
   expect text(tab, "#rival")
     == "The other repairer sets the limit. That's $350.00 for the job and $280.53 for the years after, which is no more than replacing."
-  tab.click("The fee is credited toward a repair")
+  tab.click(credit_switch)
   expect text(tab, "#saving")
     == "So not having to go there saves $350.00, which is what a repair is worth. The $89 credit makes that a quote of $439.00."
 
@@ -73,7 +74,7 @@ test "the working says when the other repairer sets the limit, even without a qu
 }
 
 test "the other repairer sets the limit only if fitting is no cheaper" {
-  tab = open_with_two_prices("Drive belt", "70")
+  tab = open_with_prices("Drive belt", "70", :no_credit)
   expect text(tab, "#rival").ends_with("no more than replacing or fitting the drive belt yourself.")
   tab.type(other_field, "70.01")
   expect text(tab, "#rival strong, #saving strong")
