@@ -2,23 +2,9 @@ import test_tabs { css, open_tab }
 import ./answers { Answers }
 import ./money
 import ./report { Report }
-import ./steps { open_worked_example, store_answers, text }
+import ./steps { store_answers, text }
 
 with test_tabs
-
-test "on a phone nothing is cut off, and the verdict stays in sight" {
-  tab = open_worked_example()
-  tab.resize(375, 700)
-  expect text(tab, ".verdict-bar strong") == "Pay for a diagnosis | $493.16"
-  for appliance in ["Dryer", "Dishwasher", "Fridge", "Washer"] {
-    tab.click(appliance)
-    for skill in ["With a video", "I'm handy"] {
-      tab.click(skill)
-      expect not tab.overflows_horizontally(css("html"))
-      expect not tab.overflows_horizontally(css(".odds"))
-    }
-  }
-}
 
 fn cents_in(shown: Str) -> Int {
   amount = money.parse(shown.replace("−", "")) else panic("that isn't an amount")

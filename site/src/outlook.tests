@@ -1,3 +1,6 @@
+import test_tabs { open_tab }
+import ./steps { after_visit, quote_field, text }
+
 // A new one lasts 144 months, so it's worth $10 a month. Its electricity is $66 a year.
 const washer = Answers { appliance: :washer, price: 1440_00, tariff: 30 }
 
@@ -61,6 +64,27 @@ test "the longest stay with the dearest machine may take four of them" {
 
   // Each lasts 5 to 15 years. Two fall short of twenty in 55 of 121 ways, and three in 35 of 1,331.
   expect ledger(:replace, dearest, dearest.stay).machines == 248_084_12
+}
+
+test "putting off a purchase gains nothing if the new machine will be left behind" with test_tabs {
+  tab = open_tab("/")
+  tab.type("Age", "11")  // It has 51 months left at most, and the stay is 60.
+  expect text(tab, "#limit") != "None"
+  tab.click("Leave it")
+  expect text(tab, "#limit") == "None"
+}
+
+test "a long stay doesn't scrap a sound machine" with test_tabs {
+  tab = open_tab("/")
+  tab.click(after_visit)
+  tab.type("You expect to stay", "13")
+  tab.click("Leave it")
+
+  // One is as good as a new one, which costs $700. The other has seven years left.
+  (age, quoted) = each(("0", "500"), ("6", "0"))
+  tab.type("Age", age)
+  tab.type(quote_field, quoted)
+  expect text(tab, "#advice") == "Accept the quote"
 }
 
 // The next two hold for any fair way to cost a stay. Ten amounts are rounded, by half a cent each.

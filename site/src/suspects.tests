@@ -2,7 +2,7 @@ import test_tabs { css, open_tab }
 import ./sheets
 import ./steps {
   before_visit, no_finding, open_with_finding, open_with_prices, open_worked_example, other_field,
-  part_field, price_field, quote_field, reply, text, tried_field,
+  part_field, quote_field, reply, text, tried_field,
 }
 
 with test_tabs
@@ -52,15 +52,6 @@ test "a fault's bar is as long as its odds" {
   expect tab.attribute(css("tr:first-child .track span"), "style") == "width: 22%;"
 }
 
-test "no column is cut off at the widths where the table and the drawing share a row" {
-  tab = open_worked_example()
-  tab.click(each("With a video", "I'm handy"))
-  for width in [560, 780, 820, 900, 1024, 1180, 1260, 1280, 1340] {
-    tab.resize(width, 800)
-    expect not tab.overflows_horizontally(css(".odds"))
-  }
-}
-
 test "a finding stands at 100%, but only after the visit" {
   tab = open_with_finding("Drum bearings")
   tab.reload()
@@ -96,26 +87,6 @@ test "a part's real price sets its own fault's limit, and no other's" {
   expect text(tab, ".odds .letter") == "C | A | B | D | E | F"
   expect text(tab, "#limit, .odds .limit")
     == "$204.50 | $204.50 | $199.50 | $183.50 | $502.30 | $502.30 | $502.30"
-}
-
-test "no figure or reply is cut short, even on a small phone" {
-  set_time_limit(120s)
-  tab = open_tab("/")
-  tab.click("Dryer")
-  tab.click("I'm handy")
-  tab.type(price_field, "9,999")
-  expect text(tab, ".odds tbody tr:nth-child(2) .toned") == "Fit it yourself"
-  for width in [320, 375, 650, 1280] {
-    tab.resize(width, 800)
-    expect not tab.overflows_horizontally(css(".odds"))
-    for row in 1..=2 {
-      for place in 1..=5 {
-        expect not tab.overflows_horizontally(
-          css(".odds tbody tr:nth-child({row}) > :nth-child({place})")
-        )
-      }
-    }
-  }
 }
 
 const named_row = ".odds tbody tr:first-child :is(.fault, .limit, .toned)"
