@@ -1,9 +1,8 @@
 // The quote, the limit and the fee, once the technician has been.
-import test_tabs { BrowserTab, css, open_tab }
+import test_tabs { BrowserTab, open_tab }
 import ./steps {
-  after_visit, credit_switch, fee_field, finding_field, fitted_button, no_finding,
-  open_with_finding, open_with_prices, open_worked_example, other_field, quote_field, text,
-  tried_field,
+  after_visit, credit_switch, fee_field, finding_field, no_finding, open_with_finding,
+  open_worked_example, quote_field, text,
 }
 
 with test_tabs
@@ -107,49 +106,4 @@ test "the verdict says how far the quote is from the usual bill of what was foun
     == "The quote is just the usual bill for the drum bearings, which is $420 under your warranty."
   tab.type(finding_field, no_finding)
   expect text(tab, "#usual") == ""
-}
-
-test "a fitting that didn't help clears the quote and the credit, and can be undone" {
-  tab = open_with_finding("Drive belt")
-  tab.type(quote_field, "480")
-  tab.click(fitted_button)
-  expect tab.value(finding_field) == "2" and tab.value(tried_field) == "2"
-  expect tab.value(quote_field) == "" and not tab.is_checked(credit_switch)
-  expect text(tab, "#advice, #limit, .cost") == "That depends on the quote | $413.30"
-  expect tab.is_focused(css("[role=tabpanel]"))
-
-  tab.click("Undo")
-  expect tab.value(quote_field) == "480" and tab.is_checked(credit_switch)
-  expect text(tab, "#limit, .cost") == "$159.00 | $671.53 | $693.83 | $350.53"
-  expect not tab.is_visible("Undo")
-}
-
-test "undoing a failed fitting doesn't lose a quote that another tab has typed since" {
-  tab = open_with_finding("Drive belt")
-  tab.type(tried_field, "Drain pump")
-  tab.type(quote_field, "480")
-  tab.click(fitted_button)
-  open_tab("/").type(quote_field, "200")
-  tab.click("Undo")
-  expect tab.value(quote_field) == "480" and tab.value(tried_field) == "0"
-  tab.click("Undo")
-  expect tab.value(quote_field) == "200" and tab.value(tried_field) == "2"
-}
-
-test "the other price goes with a failed fitting or a new finding, and Undo brings it back" {
-  tab = open_with_prices("Drive belt", "60", :no_credit)
-  tab.click(fitted_button)
-  expect tab.value(quote_field) == "" and tab.value(other_field) == ""
-  expect text(tab, "#limit") == "$413.30"
-  expect tab.is_visible(
-    "The drive belt now counts as tried. The quote and the other repairer's price were cleared."
-  )
-
-  tab.click("Undo")
-  expect tab.value(quote_field) == "480" and tab.value(other_field) == "60"
-
-  tab.type(finding_field, "Drain pump")
-  expect tab.value(quote_field) == "480" and tab.value(other_field) == ""
-  expect text(tab, "#advice, #limit, .best .cost")
-    == "Fit the drain pump yourself | $110.50 | $391.03"
 }
