@@ -80,7 +80,7 @@ pub fn Answers.known_fault(self) -> FaultId? {
 }
 
 // Nor does another repairer's price.
-pub fn Answers.other_offer(self) -> Cents? {
+pub fn Answers.known_other_price(self) -> Cents? {
   if @is_fee_paid { @other_price } else { none }
 }
 

@@ -1,26 +1,26 @@
 // A notice with an Undo for each set of answers that can still be brought back.
 import widgets/toasts
-import ./history { Offer }
+import ./undo { Undo }
 import ./owner
 
 pub view Notices() {
   // The key puts up a new toast whenever a notice has to say something else.
-  for offer in owner.undoable.offers key (offer.answers.appliance, offer.version, wording(offer)) {
-    <Notice offer={offer}/>
+  for undo in owner.undos.standing key (undo.answers.appliance, undo.version, wording(undo)) {
+    <Notice undo={undo}/>
   }
   <toasts.ToastList/>
 }
 
-view Notice(offer: Offer) {
+view Notice(undo: Undo) {
   task show {
-    is_pressed = await toasts.show_with_button(wording(offer), "Undo")
-    if is_pressed { owner.undo(offer) } else { owner.forget(offer) }
+    is_pressed = await toasts.show_with_button(wording(undo), "Undo")
+    if is_pressed { owner.bring_back(undo) } else { owner.forget(undo) }
   }
 }
 
-fn wording(offer: Offer) -> Text {
-  noun = offer.answers.appliance.noun
-  match offer.notice {
+fn wording(undo: Undo) -> Text {
+  noun = undo.answers.appliance.noun
+  match undo.notice {
     :change(text) => text
     :went_back => "The {noun}'s earlier answers replaced the newer ones."
     :went_forward => "The {noun}'s newer answers are back."

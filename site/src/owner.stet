@@ -3,7 +3,7 @@ import storage
 import ./advice { advise }
 import ./answers { Answers }
 import ./catalog { Appliance, FaultId }
-import ./history { History, Offer }
+import ./undo { UndoList, Undo }
 import ./notebook { Notebook }
 import ./pricing { fitting_of, situation_of }
 import ./report { Report }
@@ -14,7 +14,7 @@ live notebook = storage.slot("notebook", Notebook {}, on.outside_change: @editio
 // This goes up whenever the answers are replaced all at once, here or by another tab.
 pub var edition = 0
 
-pub var undoable = History()
+pub var undos = UndoList()
 
 pub live given = @notebook.value.open
 pub live sheet = @given.appliance.sheet()
@@ -43,7 +43,7 @@ pub fn set_finding(finding: FaultId?) {
   })
 
   lost = words.cleared(before, @given) else return
-  @undoable.record(before, @given, "The finding changed. {lost}")
+  @undos.record(before, @given, "The finding changed. {lost}")
 }
 
 // Naming the part that the technician found is one more way to say that fitting it didn't help.
@@ -62,15 +62,15 @@ pub fn give_up_fitting() {
 
 fn change_with_undo(changed: Answers, notice: Text) {
   replaced = swap_in(changed)
-  if replaced != changed { @undoable.record(replaced, changed, notice) }
+  if replaced != changed { @undos.record(replaced, changed, notice) }
 }
 
-pub fn undo(offer: Offer) {
-  replaced = swap_in(offer.answers)
-  @undoable.undo(offer, replaced)
+pub fn bring_back(undo: Undo) {
+  replaced = swap_in(undo.answers)
+  @undos.bring_back(undo, replaced)
 }
 
-pub fn forget(offer: Offer) { @undoable.forget(offer) }
+pub fn forget(undo: Undo) { @undos.forget(undo) }
 
 fn swap_in(answers: Answers) -> Answers {
   @edition += 1

@@ -43,7 +43,7 @@ pub fn terms_of(answers: Answers) -> Terms {
     fee: situation.fee,
     futures: situation.futures,
     fitting: fitting_of(answers),
-    other_price: answers.other_offer(),
+    other_price: answers.known_other_price(),
   }
 }
 

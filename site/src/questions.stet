@@ -8,7 +8,7 @@ import ./words
 pub view Questions() {
   <aside class="questions" aria-label="Questions">
     <Symptoms/>
-    <History/>
+    <MachinePast/>
     <Household/>
     // The key clears a half-typed amount when other answers take its place.
     <Prices key={owner.edition}/>
@@ -36,7 +36,7 @@ view Symptoms() {
   </section>
 }
 
-view History() {
+view MachinePast() {
   <section>
     <h2>"What has it been through?"</h2>
     <Slider

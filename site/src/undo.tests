@@ -1,7 +1,6 @@
 // Every change that can be undone: what it clears, what its notice says and what Undo brings back.
 import test_tabs { BrowserTab, css, open_tab, wait }
-import ./answers { Answers }
-import ./catalog { Appliance, FaultId }
+import ./catalog { FaultId }
 import ./notebook { Notebook }
 import ./steps {
   after_visit, before_visit, credit_switch, fee_field, finding_field, fitted_button, no_finding,
@@ -201,7 +200,7 @@ test "the notice names only what there was to clear" {
   expect notices(tab) == ["The drive belt now counts as tried.{cleared}"]
 }
 
-test "however she says that the found part didn't help, no old offer outlasts it" (
+test "however she says that the found part didn't help, no old price or credit outlasts it" (
   drawn: Answers,
   is_first_try: Bool,
 ) {

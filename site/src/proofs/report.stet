@@ -9,7 +9,7 @@ pub proof fn the_stated_limit_is_exact(answers: Answers) {
     ..answers,
     is_fee_paid: true,
     finding: answers.known_fault(),
-    other_price: answers.other_offer(),
+    other_price: answers.known_other_price(),
   }
 
   claim money.parse(stated) == limit_for(answers)
