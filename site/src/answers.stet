@@ -85,17 +85,17 @@ pub fn Answers.known_other_price(self) -> Cents? {
 }
 
 // A price that was typed for one part or job mustn't be taken for another's.
-pub fn Answers.set_finding(edit self, finding: FaultId?) {
-  claim self == Answers { ..old self, finding, part_price: @part_price, other_price: @other_price }
-  claim if finding == old @finding {
-    self == old self
+pub fn Answers.after_finding(self, finding: FaultId?) -> Answers {
+  claim result
+    == Answers { ..self, finding, part_price: result.part_price, other_price: result.other_price }
+  claim if finding == @finding {
+    result == self
   } else {
-    @part_price is none and @other_price is none
+    result.part_price is none and result.other_price is none
   }
 
-  if finding != @finding {
-    (@finding, @part_price, @other_price) = (finding, none, none)
-  }
+  if finding == @finding { return self }
+  Answers { ..self, finding, part_price: none, other_price: none }
 }
 
 // She has fitted the part that was found, and it didn't help. The quote, its credit and the other

@@ -3,11 +3,10 @@ import storage
 import ./advice { advise }
 import ./answers { Answers }
 import ./catalog { Appliance, FaultId }
-import ./undo { UndoList, Undo }
 import ./notebook { Notebook }
 import ./pricing { fitting_of, situation_of }
 import ./report { Report }
-import ./words
+import ./undo { Change, Undo, UndoList }
 
 live notebook = storage.slot("notebook", Notebook {}, on.outside_change: @edition += 1)
 
@@ -31,19 +30,12 @@ pub fn turn_to(appliance: Appliance) {
 }
 
 pub fn start_over() {
-  change_with_undo(Answers(@given.appliance), "The {@given.appliance.noun}'s answers were cleared.")
+  fresh = Answers(@given.appliance)
+  change_with_undo(:started_over, _ => fresh)
 }
 
-// Only the prices that go with the finding change, so anything else that's half-typed can stay.
 pub fn set_finding(finding: FaultId?) {
-  before = @notebook.change(it => {
-    unchanged = it.open
-    it.open.set_finding(finding)
-    unchanged
-  })
-
-  lost = words.cleared(before, @given) else return
-  @undos.record(before, @given, "The finding changed. {lost}")
+  change_with_undo(:new_finding, it => it.after_finding(finding))
 }
 
 // Naming the part that the technician found is one more way to say that fitting it didn't help.
@@ -56,23 +48,23 @@ pub fn set_tried(part: FaultId?) {
 }
 
 pub fn give_up_fitting() {
-  after = @given.after_failed_fitting()
-  change_with_undo(after, words.failed_fitting(@given, after))
+  given_up = @given.after_failed_fitting()
+  change_with_undo(:failed_fitting, _ => given_up)
 }
 
-fn change_with_undo(changed: Answers, notice: Text) {
-  replaced = swap_in(changed)
-  if replaced != changed { @undos.record(replaced, changed, notice) }
+// Every change that can be undone comes this way.
+fn change_with_undo(change: Change, changed: pure fn(Answers) -> Answers) {
+  before = @notebook.change(it => it.swap_in(changed(it.open)))
+  @undos.record(change, before, @given)
+
+  // A finding changes only the prices that go with it, so anything else that's half-typed can stay.
+  if change != :new_finding { @edition += 1 }
 }
 
 pub fn bring_back(undo: Undo) {
-  replaced = swap_in(undo.answers)
+  replaced = @notebook.change(it => it.swap_in(undo.answers))
   @undos.bring_back(undo, replaced)
+  @edition += 1
 }
 
 pub fn forget(undo: Undo) { @undos.forget(undo) }
-
-fn swap_in(answers: Answers) -> Answers {
-  @edition += 1
-  @notebook.change(it => it.swap_in(answers))
-}

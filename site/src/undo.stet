@@ -1,10 +1,20 @@
-// The answers that an Undo can still bring back, and what the notice of each has to say.
+// The changes that can be undone, and the answers that each Undo would bring back.
 import ./answers { Answers }
 import ./catalog { Appliance }
 
+pub type Change = started_over | new_finding | failed_fitting
+
+// A new finding needs an Undo only if it drops a price, since the list itself can take it back.
+fn is_worth_an_undo(change: Change, before: Answers, after: Answers) -> Bool {
+  match change {
+    :started_over | :failed_fitting => before != after
+    :new_finding => (before.part_price, before.other_price) != (after.part_price, after.other_price)
+  }
+}
+
 // A notice tells of the change that put its answers aside. Once an Undo has overtaken that, it says
 // whether she now has earlier or newer answers than those.
-pub type Notice = change(Text) | went_back | went_forward
+pub type Notice = change(Change) | went_back | went_forward
 
 pub data Undo {
   answers: Answers,
@@ -24,9 +34,11 @@ pub type UndoList {
 
 pub fn UndoList.new() -> UndoList { UndoList {} }
 
-pub fn UndoList.record(edit self, before: Answers, after: Answers, notice: Text) {
+pub fn UndoList.record(edit self, change: Change, before: Answers, after: Answers) {
+  if not is_worth_an_undo(change, before, after) { return }
+
   version = @versions.get(before.appliance) else 0
-  @standing.push(Undo { answers: before, version, left: after, notice: :change(notice) })
+  @standing.push(Undo { answers: before, version, left: after, notice: :change(change) })
   @latest += 1
   @versions[before.appliance] = @latest
 }

@@ -35,29 +35,6 @@ pub fn found_part(answers: Answers) -> Text {
   answers.finding.map(fault => part_name(fault, answers.appliance.sheet())) else "part"
 }
 
-pub fn failed_fitting(before: Answers, after: Answers) -> Text {
-  is_voided = before.valid_warranty() != after.valid_warranty()
-  warranty = if is_voided { ", so the warranty is void" } else { "" }
-  tried = "The {found_part(before)} now counts as tried{warranty}."
-  if cleared(before, after) is some(lost) { "{tried} {lost}" } else { tried }
-}
-
-// A sentence that names what a change took away, if it took anything.
-pub fn cleared(before: Answers, after: Answers) -> Text? {
-  var lost = List<Text>()
-  if before.quote != after.quote { lost.push("the quote") }
-  if before.is_fee_credited != after.is_fee_credited {
-    lost.push(if lost.is_empty() { "the fee's credit" } else { "its credit" })
-  }
-
-  if before.part_price != after.part_price { lost.push("the part's price") }
-  if before.other_price != after.other_price { lost.push("the other repairer's price") }
-
-  last = try lost.pop()
-  listed = if lost.is_empty() { "{last} was" } else { "{lost.join(", ")} and {last} were" }
-  "{listed[..1].upper_ascii()}{listed[1..]} cleared."
-}
-
 pub fn choice_title(choice: Choice, answers: Answers) -> Text {
   match choice {
     :repair => "Accept the quote"
