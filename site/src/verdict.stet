@@ -1,5 +1,5 @@
 // The answer at a glance: the best bet, whether a diagnosis pays, and the highest quote to accept.
-import ./fees
+import ./fees { Span }
 import ./money
 import ./owner
 import ./words
@@ -62,8 +62,22 @@ view DiagnosisWorth() {
         else => "No. "
       }
     </strong>
-    {words.worthwhile_fees(@spans, @is_worth)}
+    {worthwhile_fees(@spans, @is_worth)}
   </p>
+}
+
+// Says at which fees a diagnosis is the best first step. `is_worth` is whether hers is among them.
+fn worthwhile_fees(spans: [Span], is_worth: Bool) -> Text {
+  if spans.is_empty() { return "Even a free one wouldn't be a better first step." }
+
+  subject = if is_worth { "It's" } else { "It would be" }
+  "{subject} the best first step at {spans.map(span => fee_span(span, is_worth)).join(", or at ")}."
+}
+
+fn fee_span(span: Span, is_worth: Bool) -> Text {
+  high = money.exact(span.high)
+  if span.low > 0 { return "any fee from {money.exact(span.low)} to {high}" }
+  if is_worth { "any fee up to {high}" } else { "{high} or less" }
 }
 
 view LimitTag() {

@@ -62,6 +62,14 @@ test "a diagnosis that loses at one fee and wins at a higher one has a lowest fe
   }
 }
 
+test "each span of worthwhile fees is named" {
+  spans = [Span { low: 0, high: 9_99 }, Span { low: 40_01, high: 124_99 }]
+  expect worthwhile_fees(spans, true)
+    == "It's the best first step at any fee up to $9.99, or at any fee from $40.01 to $124.99."
+  expect worthwhile_fees(spans, false)
+    == "It would be the best first step at $9.99 or less, or at any fee from $40.01 to $124.99."
+}
+
 test "an old machine that's dear to run isn't worth even a free repair" {
   tab = open_worked_example()
   tab.type("Age", "30")

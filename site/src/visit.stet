@@ -1,4 +1,4 @@
-// What the page shows once the fee has been paid, and only the quote is left to judge.
+// What shows once the fee has been paid: the finding, the prices and a card for each reply.
 import ./controls { MoneyField }
 import ./fitting { Fitting }
 import ./money { Cents }

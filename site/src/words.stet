@@ -1,8 +1,6 @@
-// The phrases that several views share.
+// The names, phrases and colors that the report and the views share.
 import ./answers { Answers }
 import ./catalog { FaultId, Sheet }
-import ./fees { Span }
-import ./money
 import ./plans { Path }
 import ./quote { Choice }
 
@@ -51,20 +49,6 @@ pub fn choice_tone(choice: Choice) -> Literal {
     :fit(_) => "tone-part"
     :elsewhere(_) => "tone-elsewhere"
   }
-}
-
-// Says at which fees a diagnosis is the best first step. `is_worth` is whether hers is among them.
-pub fn worthwhile_fees(spans: [Span], is_worth: Bool) -> Text {
-  if spans.is_empty() { return "Even a free one wouldn't be a better first step." }
-
-  subject = if is_worth { "It's" } else { "It would be" }
-  "{subject} the best first step at {spans.map(span => fee_span(span, is_worth)).join(", or at ")}."
-}
-
-fn fee_span(span: Span, is_worth: Bool) -> Text {
-  high = money.exact(span.high)
-  if span.low > 0 { return "any fee from {money.exact(span.low)} to {high}" }
-  if is_worth { "any fee up to {high}" } else { "{high} or less" }
 }
 
 // Writes a chance that's in tenths of a percent.
