@@ -7,7 +7,7 @@ import ./odds
 import ./plans { Path, Plan }
 import ./pricing { fitting_of, situation_of, terms_of }
 import ./quote { Choice, Terms }
-import ./situation { Situation }
+import ./situation { Situation, Suspect }
 import ./specs/path_costs { call_cost, path_cost }
 import ./words
 
@@ -144,18 +144,19 @@ pub fn fault_rows(answers: Answers) -> List<Row> {
         and words.choice_title(row.reply, quoted) == Report(quoted).title
     } else {
       row.limit == unpriced.limit(unpriced.suspects[id])
-        and row.reply == unpriced.reply(unpriced.suspects[id])
+        and row.reply == usual_reply(unpriced, unpriced.suspects[id])
     }
   }
 
   situation = situation_of(answers)
   List.filled_by(fault_count, id => {
     suspect = situation.suspects[id]
-    if answers.known_fault() != id {
-      return Row { limit: situation.limit(suspect), reply: situation.reply(suspect) }
+    (terms, quoted) = if answers.known_fault() == id {
+      (terms_of(answers), answers.quote else suspect.usual_bill)
+    } else {
+      (situation.terms(suspect), suspect.usual_bill)
     }
 
-    terms = terms_of(answers)
-    Row { limit: terms.limit(), reply: terms.judge(answers.quote else suspect.usual_bill) }
+    Row { limit: terms.limit(), reply: terms.judge(quoted) }
   })
 }

@@ -5,7 +5,7 @@ import ./fitting { Fitting, OwnPart }
 import ./money { Cents, Price }
 import ./odds { Chance }
 import ./outlook { Futures }
-import ./quote { Choice, Fee, Terms }
+import ./quote { Fee, Terms }
 
 // A fault, as far as money goes.
 pub data Suspect {
@@ -33,8 +33,3 @@ pub fn Situation.terms(self, suspect: Suspect) -> Terms {
 
 // The highest quote to accept if this is the fault.
 pub fn Situation.limit(self, suspect: Suspect) -> Cents? { @terms(suspect).limit() }
-
-// The best reply if this is the fault, and its usual bill is quoted.
-pub fn Situation.reply(self, suspect: Suspect) -> Choice {
-  @terms(suspect).judge(suspect.usual_bill)
-}

@@ -38,7 +38,7 @@ proof fn a_call_gets_the_later_advice(answers: Answers, fault: FaultId) {
   prove situation_of(visited).futures == situation.futures
   prove fitting_of(visited) == situation.fitting(suspect)
   the_ribbon_is_on_the_best_reply(visited, suspect.usual_bill)
-  prove situation.terms(suspect).cost_of(situation.reply(suspect), suspect.usual_bill)
+  prove situation.terms(suspect).cost_of(usual_reply(situation, suspect), suspect.usual_bill)
     == call_cost(situation, suspect) - answers.fee
 }
 

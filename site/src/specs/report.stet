@@ -15,6 +15,11 @@ pub spec fn terms_for(answers: Answers) -> Terms {
 
 pub spec fn limit_for(answers: Answers) -> Cents? { terms_for(answers).limit() }
 
+// The best reply if this is the fault, and its usual bill is quoted.
+pub spec fn usual_reply(situation: Situation, suspect: Suspect) -> Choice {
+  situation.terms(suspect).judge(suspect.usual_bill)
+}
+
 // There's a card for each path that the rules show, and the title names the one that they advise.
 pub spec fn compares_the_paths(report: Report, answers: Answers) -> Bool {
   advised = advise(situation_of(answers))
