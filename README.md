@@ -1,205 +1,196 @@
 # Repair It or Replace It
 
-Your washer, dryer, dishwasher or fridge has stopped, and a technician charges just to look. This
-page compares replacing it now, trying a cheap part and paying for a diagnosis, over the years that
-you expect to stay. It shows the best bet, the fees that a diagnosis is worth, and the highest repair
-quote to accept. **Its faults, odds and prices are made up.**
+Your washer, dryer, dishwasher or fridge has stopped, and a technician charges just to look. This web
+page helps you choose between replacing it now, trying a cheap part and paying for a diagnosis. It
+shows the best bet over the years that you expect to stay, and the *limit*, which is the highest repair
+quote that you should accept. There's no server, so your answers stay in your browser. Its faults, odds
+and prices are made up, and you can read them under "See the table and the assumptions".
 
-Answer what you can, and watch the odds move on the blueprint. If you try the part in vain, say so.
-Once the technician has been, choose "I've paid for a diagnosis", say what was found and type the quote.
-If the part is an easy one, the page also weighs fitting it yourself, and if another repairer has given
-you a price, it weighs that too. The link at the bottom shows the fault table and the assumptions.
-There's no server, and answers stay in your browser.
+## Running it
 
-It's written in Stet, whose pages are experimental. You need Node 22.15 or later, and Chromium for a
-few of the tests.
+The page is written in Stet, whose pages are experimental. You need Stet and Node 22.15 or later, and
+a few of the tests need Chromium. Run the first of these commands, and open the address that it prints.
 
     stet run --watch    # serves the page
-    stet test
-    stet prove
+    stet test           # runs the tests
+    stet prove          # proves the claims
     stet release        # writes the site to site/dist
 
-## The rules that must always hold
+## An example
 
-These are proved for all the answers that the page allows. Every proof, here and in the next section,
-has the same two gaps:
+Your five-year-old washer won't turn, and its lights are flashing. A fresh page opens on the washer,
+and supposes that you'll stay five years and that the $89 fee is credited toward a repair.
 
-- It takes each fault's odds, and the costs of keeping and replacing the machine, as given. That
-  those are the right figures is only tested.
-- It covers what the page works out, such as the verdict, the limit and each card's cost. Taking your
-  answers from the controls, saving them and drawing the results are only tested.
+1. Answer "No" to "Is water left in the drum?", and "Yes" to both "Does the drum stay still?" and "Are
+   the lights dead or flashing?". Set "Age" to 5. The likeliest fault is now the control board, at 41.1%.
+2. Read the three cards. Over the five years, you can expect replacing to cost $693.83, trying a new
+   door lock $520.67, and a diagnosis $504.43. So the best bet is "Pay for a diagnosis", as it would be
+   at any fee up to $258.17. The limit is $565.25.
+3. The technician comes, blames the control board and quotes $420. Choose "I've paid for a diagnosis",
+   pick "Control board" under "What did the technician find?", and type 420 as the quote.
+4. The page says "Accept the quote", since it's $145.25 under your limit. From here on that costs
+   $548.58, against $693.83 for replacing.
+5. Another firm offers to do the job for $300, so type 300 under "Another repairer's price". The limit
+   falls to $389.00, which is that price plus your credit. The advice becomes "Use the other
+   repairer", at $517.58.
 
-The rules:
+## What's proved and what's only tested
 
-- **The advised path has the lowest expected cost among those shown,** both exactly and when rounded
-  to the cent. Whenever there are cards, just one has the "Best bet" ribbon. It's the one that the
-  verdict names, and no card costs less. A part or a diagnosis is advised only if it beats replacing.
-  Once there's a quote, the advice is the cheapest of accepting it, replacing, any fitting that's on
-  offer and any other repairer (advice.stet, quote.stet, report.stet).
-- **A fee already paid never counts in favor of repairing, unless it's credited.** The fee doesn't
-  change the odds, the bills, or the costs of keeping and replacing. If it isn't credited, the verdict,
-  the limit and the cards after the visit are those of a free visit. If it is, it counts as that much
-  off the quote and no more. If a machine costs more to keep than to replace, no credit, cheap part or
-  cheap repairer saves it (advice.stet, quote.stet, report.stet).
-- **A quote one cent above the limit changes the advice.** Every quote up to the limit is accepted,
-  and every one above it is refused, with any finding and any other repairer's price. If the limit is
-  "None", all are refused. The limit reads back as the same amount if you copy it, with or without its
-  dollar sign and commas (quote.stet, money.stet).
-- **The limits that you see before the visit still hold after it,** unless you've typed another
-  repairer's price or your own price for the part. If no fault is named, the big limit holds. If one
-  is, that fault's limit in the table does (report.stet).
-- **A diagnosis costs what the page will later advise.** To the nearest cent, its card shows the fee
-  plus the cost of the best bet after the visit, averaged over the faults by their odds. That supposes
-  that you're quoted the fault's usual bill, that its part costs what the table says, and that you ask
-  no other repairer (report.stet).
-- **Another repairer's price counts only once it's typed, and only after the visit.** With the field
-  empty, a quote is weighed against replacing and any fitting, and nothing else. Under "Nobody has
-  looked yet", the price doesn't change the verdict, the limit, the cards or the fault table (report.stet).
-- **The repair after a failed fitting never costs less than your part plus the table's labor.** That's
-  the repair that fitting's cost allows for, and not a quote that you type later (advice.stet).
+These are proved for all the answers that the page allows:
 
-Two more must always hold. They're about the controls, so they're only tested:
+- Each rule below that starts in bold holds, apart from the two that are marked as only tested.
+- Each fault's bills and part follow from the table and your answers. The right paths and replies are
+  offered, each at its true cost to the cent, and ties between replies go as the rules say.
+- Each fault's row in the table has the right limit and reply, and a named fault stands at 100%.
+- A diagnosis is advised at just the fees that the page works out. The odds add up to exactly 100%,
+  among the faults and among a path's endings. The chart ends at the costs on the cards.
+- A new finding drops the prices that went with the old one. No appliance's answers are lost by turning
+  to another or starting another over. An Undo loses neither the answers that another would bring back,
+  nor any that you gave meanwhile.
+- Working out the verdict, the limits, the costs, the fees and the yearly spending always ends, and
+  never crashes or overflows. The same goes for reading and writing an amount.
 
-- **Scrolling never changes an answer,** whichever control the swipe starts on. That's tested with
-  Chromium's emulated touch, and not on a real phone (controls.tests).
-- **When one answer clears a price that you typed, the page says so truly, and you can undo it**
-  (answers.tests).
+All the proofs share two gaps:
 
-## What else is proved
+- They take each fault's odds, and the costs of keeping and replacing the machine, as given. That
+  those are the right figures is only tested, against sums done by hand and a month-by-month model.
+- They cover what the page works out. Taking your answers from the controls, saving them and drawing
+  the results are only tested.
 
-- **What each path costs,** to the nearest cent. A diagnosis costs the fee, and then the cheapest of
-  repairing, replacing and fitting, for each fault by its odds. It counts on a repair just when the
-  usual bill is within that fault's limit. Trying a part costs its price whether or not it helps. If
-  it doesn't, a repair has no warranty, and that part isn't fitted again (plans.stet).
-- **Fitting the part that was found** is offered just when it's an easy one that you would fit, and
-  isn't the latest that you tried in vain. The part costs what you typed, or else the table's price.
-  A repair after it costs the table's labor and the dearer of those two prices. The cost of fitting
-  weighs working and failing by their chances, and is rounded to the cent with halves up
-  (advice.stet, fitting.stet).
-- **The other repairer's card** comes last, and costs that price plus the years after, whatever the
-  fee or its credit. The price changes no other card's cost, and never raises the limit. It's emptied
-  when the finding changes (report.stet, answers.stet).
-- **Ties after the visit** go to the quote, then to the other repairer, then to replacing, and last to
-  fitting (quote.stet).
-- **A named fault's row** in the table has the big limit and, once there's a quote, agrees with the
-  verdict. No other row follows the quote or the other repairer's price (report.stet). The words under
-  "If so" are only tested.
-- **A named fault stands at 100%** after the visit. Before it, neither the finding nor its part's price
-  changes the odds, the verdict, the limit or the cards (odds.stet, report.stet).
-- **Which paths are shown.** Before the visit, replacing and diagnosing always are. If there's any
-  part to try, so is the best one, with the best next step if it fails. No part that's left out would
-  be cheaper than the advised path (advice.stet).
-- **The usual bills** are the table's, less what a warranty covers. It covers nothing once you've tried
-  a part. An easy part can be tried without a diagnosis, at the table's price, unless you'd rather not
-  or have already tried one (advice.stet).
-- **The fees that a diagnosis is worth.** The page works out ranges of fees. A diagnosis is advised at
-  every fee in them, and at no other (fees.stet). The sentence that states them is only tested.
-- **The odds add up to exactly 100%,** among the faults and among each path's endings (odds.stet,
-  plans.stet).
-- **The chart's last point** for a path is the cost on its card (spending.stet). The years before it
-  are only tested.
-- **No appliance's answers are lost** by turning to another, or by starting another over
-  (notebook.stet). That Undo brings back the ones that you cleared is only tested.
-- **An Undo takes no other Undo away,** unless that would bring back the same answers, and answers
-  that it replaces get an Undo of their own, unless they're just what the undone change left
-  (history.stet). That the notices tell earlier answers from newer ones, and that each Undo is shown
-  for its ten seconds, is only tested.
-- **All allowed answers get a result.** Working out the verdict, the limits, the cards' costs, the fees
-  and the yearly spending always ends, and never crashes or overflows. The same goes for reading an
-  amount, and writing one to the cent. `stet prove` counts some helpers' claims as "for calls that
-  return", and this shows that those calls do.
+Everything else is only tested. That includes the sentences around the verdict, the warnings, "Where
+the limit comes from", the figures for each ending, the chart's earlier years, the map, the notices and
+what "I fitted it, and it didn't help" clears. A separate decision tree also checks the advised cost.
+At run time, each answer's range is checked as it comes from a control or from storage, and the views
+and the chart's axis keep their guards on indexes and sums.
 
-## What's only tested
+## The rules
 
-- That each fault's odds, the remaining life, and the costs of keeping and replacing are the right
-  figures. They're compared with sums done by hand. On generated answers, the costs are also compared
-  with a month-by-month model, and the advised cost with a separate decision tree. And, but for
-  rounding, a repair never saves more than a new machine's price, and saves just that at age 0 with
-  no earlier repairs.
-- That the page draws what it has worked out, since no claim can cover a view. A test reads back each
-  kind of verdict, and others copy the limit from the page into the quote's field.
-- The sentences around the verdict, including the ranges of fees, the distance from the usual bill and
-  the warning of lower limits. Also the chance and cost of each ending on a card, the warning about
-  the warranty, "Where the limit comes from", the rest of the tables, the chart and the map.
-- Other ways of typing an amount, the fields and controls, "I fitted it, and it didn't help" and the
-  list of tried parts, the notices, and saving.
+Those that start in **bold** must always hold. SPEC.md has the owner's brief.
 
-## What's checked at run time
+### The best bet
 
-An answer's range is checked as it comes from a control or from storage. The views and the chart's
-axis keep their guards on indexes and sums.
+- **The advised path or reply has the lowest expected cost among those shown,** both exactly and to the
+  cent. Its card alone has the "Best bet" ribbon, and the verdict names it. A part or a diagnosis is
+  advised only if it beats replacing.
+- Before the visit, the paths are replacing, the best part to try if there is one, and a diagnosis. A
+  tie goes to the earliest of those.
+- After it, the replies are accepting the quote, using another repairer, replacing, and fitting the
+  part that was found. A tie goes to the earliest of those.
+- **A diagnosis costs what the page will later advise.** To the cent, that's the fee plus the best
+  reply to each fault, fitting included, averaged by their odds. It supposes the usual bill, the table's
+  price for the part and no other repairer.
+- The page gives each range of fees that a diagnosis is worth. There can be several, since a cheaper
+  call favors trying a part first.
 
-## Other rules that a user would notice
+### The quote, the fee and the limit
 
-- A quote is the whole bill after any warranty, and before a credited fee comes off.
-- What the technician found counts only after the visit. A named fault then stands at 100%, and the
-  verdict says how far the quote is from its usual bill, which is after any warranty.
-- The replies to a quote are accepting it, replacing and, if the named fault is an easy one, fitting
-  its part. That isn't offered if you'd rather not, or have tried that same part in vain.
-- Another repairer's price adds a last reply, whether or not a fault is named. It's the whole bill, so
-  no warranty comes off it. It counts only after the visit, and moves the limit even without a quote.
-  It's emptied when the finding changes.
-- A credited fee never comes off another repairer's price, since it went to the first firm. With an
-  $89 credit, another price of $350 makes the limit $439. A failed fitting never falls back on that price.
-- Fitting costs the part, and works 70% or 90% of the time. Otherwise you replace the machine or pay
-  for a repair, whichever is cheaper, with no warranty, no credit and no further fee. A tie goes to
-  the repair. Its bill is the usual one, plus whatever your part costs over the table's price, and a
-  cheaper part doesn't lower it. Fitting's cost is rounded to the nearest cent, halves up, before
-  any comparison.
-- The part's price can be typed after the visit. It returns to the table's when the finding changes,
-  and doesn't change the usual bill in the fault table, or the quote's distance from it.
-- If a change of finding drops the other repairer's price, or one that you typed for the part, a
-  notice says which and offers an Undo. Otherwise there's no notice.
-- "I fitted it, and it didn't help" makes that the part tried in vain, empties the quote and the
-  other repairer's price, and unticks the credit. Its notice names those that there were, and says so
-  if a running warranty is now void. It can be undone, like "Start over".
-- After the visit, choosing the found part under "A part you've tried in vain" does just what that
-  button does. Choosing another part, or choosing before the visit, only records it.
-- Only the latest part tried in vain is remembered. If the pump didn't help, and then nor did the
-  belt, finding the pump offers it again.
-- The fault table gives each fault's own limit, even when no fault is named, and the best reply to its
-  usual bill. Only a named fault's row counts the other repairer's price. Once there's a quote, that
-  row has the verdict's reply.
-- The limit is the highest quote at which accepting costs no more than any other reply. If even a free
-  repair costs more than replacing, it's "None", and not $0.
-- Before the visit, a diagnosis counts fitting as a third reply to each fault, at the table's price.
-  The big limit weighs a quote only against replacing, and warns if some faults have a lower one.
-  That warning appears only before the visit.
-- Only one part is tried without a diagnosis. Fitting any part voids the warranty, and a failure
-  lowers its fault's odds without ruling it out.
-- Between replies, a tie goes to the quote, then to the other repairer, then to replacing, and last to
-  fitting. Between paths, it goes to replacing, then to the part, and last to the diagnosis.
-- A credited fee that's larger than the bill isn't refunded.
-- A diagnosis can be the best first step at $89 and not at $60, since a cheaper call favors
-  trying a part first. So the page gives each range of fees that it's worth, and not just the highest.
-- A warranty covers the part or the whole bill, but not the fee.
-- A machine's unused life is credited on moving out: all if it's taken along, half if it's sold, and
-  none if it's left. So a cost can be below zero.
-- Any machine, mended or new, lasts from half to one and a half times as long as expected. If it
-  dies during the stay, another is bought at the full price.
-- A mended machine is run until it dies, so a shorter life can sometimes raise the limit.
+- A quote is the whole bill after any warranty, and before a credited fee comes off. A warranty covers
+  the part or the whole bill, but not the fee.
+- **A fee already paid never counts in favor of repairing, unless it's credited.** With no credit, you get
+  the verdict, limit and cards of a free visit. A credit counts as that much off the quote and no more,
+  and any excess isn't refunded. If a machine costs more to keep than to replace, no credit, cheap part
+  or cheap repairer saves it.
+- **A quote one cent above the limit changes the advice.** Every quote up to the limit is accepted, and
+  every one above it is refused. If even a free repair costs more than replacing, the limit is "None",
+  and not $0. The limit reads back as the same amount, with or without its dollar sign and commas.
+- **The limits that you see before the visit still hold after it,** unless you type another repairer's
+  price or your own price for the part. The big limit holds if no fault is named, and otherwise that
+  fault's does.
+- Before the visit, the big limit weighs a quote only against replacing. It warns then, and only then, if
+  some faults have a lower one.
+
+### The finding and the fault table
+
+- A finding and its part's price count only after the visit. The named fault then stands at 100%, and
+  the verdict says how far the quote is from its usual bill. That's the table's, less any warranty,
+  whatever you pay for the part.
+- The table gives each fault's own limit, and the best reply to its usual bill. Only a named fault's row
+  follows the quote and the other repairer's price, so it agrees with the verdict.
+- A new finding empties the other repairer's price, and returns the part's price to the table's.
+
+### Trying or fitting a part
+
+- You're offered only an easy part, and none if you'd rather not. You pay for it whether or not it
+  helps, and it voids the warranty. The right part works 70% of the time, or 90% if you're handy.
+- Only one part is tried without a diagnosis, at the table's price, with the best next step if it fails.
+  A failure lowers its fault's odds without ruling it out.
+- After the visit you can fit the part that was found, at a price that you type or else the table's,
+  unless it's the one that you tried in vain. Only the latest such part is remembered.
+- If that fitting fails, you replace the machine or pay for a repair, whichever is cheaper, and a tie goes
+  to the repair. It has no warranty, credit or further fee, and is never at the other repairer's price.
+  Fitting's cost is rounded to the nearest cent, halves up, before any comparison.
+- **The repair after a failed fitting never costs less than your part plus the table's labor.** Its bill
+  is that labor plus the dearer of your price and the table's. That's the repair that fitting's cost
+  allows for, and not a quote that you type later.
+- "I fitted it, and it didn't help" makes that the part tried in vain, empties the quote and the other
+  repairer's price, and unticks the credit. After the visit, choosing the found part under "A part
+  you've tried in vain" does the same. Any other choice there is only recorded.
+
+### Another repairer's price
+
+- **It counts only once it's typed, and only after the visit.** It then moves the limit even without a
+  quote or a named fault, but never raises it.
+- It adds a last card, which costs that price plus the years after, and changes no other card's cost.
+  It's the whole bill, so neither a warranty nor the first firm's credit comes off it.
+
+### The years ahead
+
+- Any machine, mended or new, lasts from half to one and a half times as long as expected. If it dies
+  during the stay, another is bought at the full price. A mended machine is run until it dies, so a
+  shorter life can sometimes raise the limit.
+- A machine's unused life is credited on moving out: all if it's taken along, half if it's sold, and none
+  if it's left. So a cost can be below zero.
 - Electricity counts only during the stay, even for a machine that's taken along.
-- A finger moves a slider only by dragging it sideways. A tap on the track does nothing, and a drag
-  that's interrupted, as by a call, is taken back.
-- Ages run to 30 years, stays from 1 to 20, electricity to 80¢ a kWh, and prices to $99,999.99.
-- An amount has at most two digits after its point, and commas only between its thousands.
-- A price that can't be read goes back to what it was before the edit, and the page says so. A
-  quote or another repairer's price that can't be read counts as none.
-- Each appliance keeps its own answers. "Start over" clears only the open one's, and can be undone
-  for ten seconds.
-- An Undo brings back all of that appliance's answers as they were. If it replaces answers that were
-  given since, it can be undone in its turn, and its notice says whether you now have the earlier or
-  the newer ones. So does any other notice that the Undo has overtaken.
-- All tabs show the same answers. A change in one clears anything half-typed in the others.
-- The figures behind the odds and the remaining life are in the page's "See the table and the assumptions".
+
+### Answering
+
+- Ages run to 30 years, stays from 1 to 20, electricity to 80¢ a kWh, and prices to $99,999.99. A quote
+  or another repairer's price can be up to $9,999,999.99.
+- An amount has at most two digits after its point, and commas only between its thousands. A price that
+  can't be read goes back to what it was before the edit, and the page says so. A quote or another
+  repairer's price that can't be read counts as none.
+- **Scrolling never changes an answer,** whichever control the swipe starts on. This is only tested, with
+  Chromium's emulated touch and not on a real phone.
+- A finger moves a slider only by dragging it sideways. A tap on the track does nothing, and an
+  interrupted drag is taken back.
+- Each appliance keeps its own answers, and "Start over" clears only the open one's. All tabs show the
+  same answers, and a change in one clears anything half-typed in the others.
+
+### Undo
+
+- **When one answer clears a price that you typed, the page says so truly, and you can undo it.** This
+  is only tested.
+- "Start over", a failed fitting and a new finding that drops a typed price each put up a notice, with
+  an Undo that lasts ten seconds. The last two name just what they cleared, and a failed fitting's says
+  so if a running warranty is now void.
+- An Undo brings back all of that appliance's answers, and takes no other Undo away unless that would
+  bring back the same ones. Answers that you gave meanwhile get an Undo of their own. That notice, and
+  any other that the Undo has overtaken, says whether you now have the earlier or the newer answers.
 
 ## The code
 
-All of it is in site/src. The rules have no vars or views. `catalog` and `sheets` are the made-up
-table, `odds` and `outlook` turn `answers` into chances and costs, `fitting`, `quote`, `plans`,
-`advice` and `fees` decide, and `report` states the verdict. `lifespan`, `money`, `words`, `spending`
-and `notebook` are their helpers, and the longer lemmas are in site/src/proofs. `history` keeps what
-can be undone, `owner` is the state, and the rest are views.
+All of it is in site/src. The rules have no vars or views, so that they can be proved. This is the order
+in which they turn answers into a verdict.
+
+| Files | What they do |
+|-|-|
+| `catalog`, `sheets`, `answers` | They hold the made-up table, and what the owner has said. |
+| `odds`, `lifespan`, `outlook` | They work out each fault's chance, and what keeping and replacing cost. |
+| `pricing`, `situation` | They price each fault, and gather the `Terms` that a quote is weighed against. |
+| `fitting`, `quote` | They cost each reply to a quote. `Terms.limit` is the one formula for a limit. |
+| `plans`, `planner`, `advice` | They describe each path, cost it, and pick the best. |
+| `fees`, `spending` | They find the fees that a diagnosis is worth, and each year's spending. |
+| `report` | It states the verdict, the limits and the cards, which the views only draw. |
+
+`money` and `words` write amounts and phrases. `owner` is the page's state, with `notebook` for what's
+saved and `undo` for what can be brought back. The rest are views, starting from `app`.
+
+specs/ says what the paths and the report should come to, and proofs/ has the longer lemmas. The specs,
+and the slow models in the tests, may look like copies of the code that they check. Don't merge them
+with it, since one slip would then change both.
+
+A file's tests are beside it, and all those of Undo are in undo.tests. The other repairer, the layout
+and the example above have test files of their own. steps.tests and samples.tests hold what tests share.
 
 The page uses Stet's look, data_table, tabs, dialog, toasts and icons. It leaves out tooltips, since
 the chart's figures are in its legend, for the year that a slider or the pointer picks. The
