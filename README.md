@@ -48,7 +48,7 @@ These are proved for all the answers that the page allows:
   to another or starting another over. An Undo loses neither the answers that another would bring back,
   nor any that you gave meanwhile.
 - Working out the verdict, the limits, the costs, the fees and the yearly spending always ends, and
-  never crashes or overflows. The same goes for reading and writing an amount.
+  never crashes or overflows. The same goes for reading an amount, and writing one to the cent.
 
 All the proofs share two gaps:
 
@@ -86,10 +86,10 @@ Those that start in **bold** must always hold. SPEC.md has the owner's brief.
 
 - A quote is the whole bill after any warranty, and before a credited fee comes off. A warranty covers
   the part or the whole bill, but not the fee.
-- **A fee already paid never counts in favor of repairing, unless it's credited.** With no credit, you get
-  the verdict, limit and cards of a free visit. A credit counts as that much off the quote and no more,
-  and any excess isn't refunded. If a machine costs more to keep than to replace, no credit, cheap part
-  or cheap repairer saves it.
+- **A fee already paid never counts in favor of repairing, unless it's credited.** With no credit, the
+  verdict, limit and cards after the visit are those of a free one. A credit counts as that much off the
+  quote and no more, and any excess isn't refunded. If a machine costs more to keep than to replace, no
+  credit, cheap part or cheap repairer saves it.
 - **A quote one cent above the limit changes the advice.** Every quote up to the limit is accepted, and
   every one above it is refused. If even a free repair costs more than replacing, the limit is "None",
   and not $0. The limit reads back as the same amount, with or without its dollar sign and commas.
